@@ -1,0 +1,139 @@
+// What's proved about the path, in terms of the replacement rule.
+part of path
+
+// **Exact cover.** However far the path is laid, the tiles beneath a group are the ones that its
+// own tile turns into. At scale 0, this says that each tile is the one that the rule puts there.
+pub proof fn group_covers_its_tiles(scale: Size, position: Size, rounds: Size) {
+  require scale <= rounds, position < grown(:long, rounds).size
+
+  claim if group_at(scale, position) returns group {
+    group.end <= grown(:long, rounds).size
+      and grown(:long, rounds)[group.start..group.end] == grown(group.tile, scale)
+  }
+
+  place_is_on_path(scale, position, rounds)
+}
+
+// **No gaps or overlaps.** A position is inside a group exactly if that's the group found for it.
+pub proof fn groups_divide_the_path(scale: Size, position: Size, other: Size) {
+  claim if group_at(scale, position) returns group and group_at(scale, other) returns found {
+    (group.start <= other < group.end) == (found == group)
+  }
+
+  spec place = place_of(scale, position)
+  if place.start <= other < place.start + size_of(place.tile, scale) {
+    same_place_throughout(scale, position, other)
+  }
+}
+
+pub spec data Spot { rounds: Int, position: Int }
+
+pub spec fn breaks_period(spot: Spot, from: Int, period: Int) -> Bool {
+  tiles = grown(:long, spot.rounds)
+  0 <= from <= spot.position
+    and 0 < period
+    and spot.position + period < tiles.size
+    and tiles[spot.position] != tiles[spot.position + period]
+}
+
+// **No loop.** Wherever a loop is said to begin, and however long it's said to be, some later tile
+// differs from the one that's a loop further on.
+pub proof fn path_never_loops(from: Size, period: Size) {
+  require period > 0
+
+  claim any spot: Spot { breaks_period(spot, from, period) }
+
+  // The path begins with long + short + long groups of any scale. Its first two groups and its last
+  // two spell the same tiles as far as `fork`, and then differ, which a loop wouldn't allow.
+  spec scale = from + period + 1
+  spec long = grown(:long, scale)
+  spec short = grown(:short, scale)
+  spec fork = long.size + short.size - 2
+  spec tiles = grown(:long, scale + 2)
+  grown_size(scale)
+  grown_splits(scale)
+  grown_splits(scale + 1)
+  swapping_changes_only_the_end(scale)
+  prove tiles == long + short + long
+  prove tiles[fork - period] == (long + short)[fork - period]
+  prove tiles[long.size + fork - period] == (short + long)[fork - period]
+  prove tiles[fork] != tiles[long.size + fork]
+  prove breaks_period(Spot { rounds: scale + 2, position: fork - period }, from, period)
+    or breaks_period(Spot { rounds: scale + 2, position: long.size + fork - period }, from, period)
+}
+
+proof fn swapping_changes_only_the_end(scale: Int) {
+  require scale >= 0
+
+  spec long_first = grown(:long, scale) + grown(:short, scale)
+  spec short_first = grown(:short, scale) + grown(:long, scale)
+  spec fork = long_first.size - 2
+  claim fork >= 0 and long_first[..fork] == short_first[..fork]
+  claim long_first[fork] != short_first[fork]
+
+  if scale > 0 {
+    swapping_changes_only_the_end(scale - 1)
+    grown_splits(scale - 1)
+  }
+}
+
+proof fn grown_splits(rounds: Int) {
+  require rounds >= 0
+
+  claim grown(:long, rounds + 1) == grown(:long, rounds) + grown(:short, rounds)
+  claim grown(:short, rounds + 1) == grown(:long, rounds)
+
+  if rounds > 0 { grown_splits(rounds - 1) }
+}
+
+proof fn grown_size(rounds: Int) {
+  require rounds >= 0
+
+  claim grown(:long, rounds).size == size_of(:long, rounds)
+  claim grown(:short, rounds).size == size_of(:short, rounds)
+
+  if rounds > 0 {
+    grown_size(rounds - 1)
+    grown_splits(rounds - 1)
+  }
+}
+
+proof fn place_has_position(scale: Int, position: Int) {
+  require scale >= 0, position >= 0
+  decreases max(position - scale, 0)
+
+  spec place = place_of(scale, position)
+  claim 0 <= place.start <= position < place.start + size_of(place.tile, scale)
+
+  if position >= size_of(:long, scale) { place_has_position(scale + 1, position) }
+}
+
+proof fn same_place_throughout(scale: Int, position: Int, other: Int) {
+  require scale >= 0, position >= 0
+  require place_of(scale, position).start <= other
+  require other < place_of(scale, position).start + size_of(place_of(scale, position).tile, scale)
+  decreases max(position - scale, 0)
+
+  claim place_of(scale, other) == place_of(scale, position)
+
+  if position >= size_of(:long, scale) {
+    place_has_position(scale + 1, position)
+    same_place_throughout(scale + 1, position, other)
+  }
+}
+
+proof fn place_is_on_path(scale: Int, position: Int, rounds: Int) {
+  require 0 <= scale <= rounds, 0 <= position < grown(:long, rounds).size
+  decreases rounds - scale
+
+  spec place = place_of(scale, position)
+  spec end = place.start + size_of(place.tile, scale)
+  claim 0 <= place.start and end <= grown(:long, rounds).size
+  claim grown(:long, rounds)[place.start..end] == grown(place.tile, scale)
+
+  grown_size(scale)
+  if scale < rounds {
+    place_is_on_path(scale + 1, position, rounds)
+    grown_splits(scale)
+  }
+}
