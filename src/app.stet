@@ -17,3 +17,7 @@ pub fn App.advance_to(edit self, now: Duration) {
 }
 
 pub fn App.hop(edit self, key: Tile) { @run.hop(key) }
+
+pub fn App.shift_up(edit self) { @run.shift_up() }
+
+pub fn App.shift_down(edit self) { @run.shift_down() }

@@ -48,6 +48,13 @@ pub spec fn is_boundary(scale: Int, position: Int) -> Bool {
   place_of(scale, position).start == position
 }
 
+// Returns true if a group at this scale starts at this position.
+pub fn starts_group(scale: Size, position: Size) -> Bool {
+  claim result == is_boundary(scale, position)
+
+  group_at(scale, position).start == position
+}
+
 // Returns how many tiles a group covers.
 pub fn group_size(tile: Tile, scale: Size) -> Size {
   claim result == size_of(tile, scale)

@@ -1,5 +1,9 @@
 // One run along the path. This module knows nothing about the screen or the clock.
-import ./path { Group, Tile }
+import ./path { Group, Tile, is_boundary }
+
+pub const top_scale = 9
+
+pub type Scale = Int where 0 <= it <= top_scale
 
 pub const starting_lives = 5
 
@@ -20,13 +24,31 @@ pub type Run {
   // How many tiles are behind the player.
   pub readonly distance: Size = 0,
   pub readonly lives: Size = starting_lives,
+  pub readonly scale: Scale = 0,
+  // True if the player asked to shift up while they were inside a group of the next scale.
+  pub readonly is_shift_waiting: Bool = false,
+  pub readonly distance_by_scale: [Size; top_scale + 1] = [0; top_scale + 1],
 }
+  // The player is never partway through a group of their own scale.
+  claim is_boundary(@scale, @distance)
+  // A shift waits only where the two scales don't share a boundary.
+  claim if @is_shift_waiting {
+    @scale < top_scale and not is_boundary(@scale + 1, @distance)
+  }
+  claim @distance_by_scale.sum() == @distance
+  claim every method {
+    // **Shared boundaries.** The scale changes only where the old one and the new one both have
+    // one.
+    if @scale != old @scale {
+      is_boundary(old @scale, @distance) and is_boundary(@scale, @distance)
+    }
+  }
   claim (@lives == 0) == (@status is :over(:out_of_lives))
 
 pub fn Run.new() -> Run { Run {} }
 
 // Returns what the player has to hop next.
-pub fn Run.next_group(self) -> Group { path.group_at(0, @distance) }
+pub fn Run.next_group(self) -> Group { path.group_at(@scale, @distance) }
 
 pub fn Run.hop(edit self, key: Tile) {
   spec next = (old self).next_group()
@@ -37,19 +59,72 @@ pub fn Run.hop(edit self, key: Tile) {
     @distance == next.end and @lives == old @lives and @status is :hopping
   }
 
+  // A shift never waits for more than one hop, and the hop counts at the scale where it began.
+  claim if is_heard and key == next.tile {
+    @scale == old @scale + (if old @is_shift_waiting { 1 } else { 0 }) and not @is_shift_waiting
+  }
+
+  claim every scale in 0..=top_scale {
+    @distance_by_scale[scale] - (old @distance_by_scale)[scale]
+      == if scale == old @scale { @distance - old @distance } else { 0 }
+  }
+
   // **A wrong key** never moves the player, and one stumble costs one life at most.
-  claim if not is_heard or key != next.tile { @distance == old @distance }
+  claim if not is_heard or key != next.tile {
+    @distance == old @distance
+      and @scale == old @scale
+      and @is_shift_waiting == old @is_shift_waiting
+  }
+
   claim @lives
     == old @lives - if key != next.tile and old @status is :ready | :hopping { 1 } else { 0 }
 
   if @status is :dazed(_) | :over(_) { return }
   group = @next_group()
   if key == group.tile {
+    proof path.hop_lands_on_boundary(@scale, @distance)
+    @distance_by_scale[@scale] += group.end - group.start
     @distance = group.end
     @status = :hopping
+
+    // A shift only ever waits for a short group, which is the last in the group above it.
+    if @is_shift_waiting { (@scale, @is_shift_waiting) = (@scale + 1, false) }
   } else if @status is not :stumbled {
     @lives -= 1
     @status = if @lives == 0 { :over(:out_of_lives) } else { :dazed(daze_time) }
+  }
+}
+
+pub fn Run.can_shift_up(self) -> Bool { @status is :ready | :hopping and @scale < top_scale }
+
+// Shifts up now if both scales have a boundary here, and otherwise after the next hop.
+pub fn Run.shift_up(edit self) {
+  spec is_allowed = (old self).can_shift_up()
+  spec is_shared = is_boundary(old @scale + 1, old @distance)
+
+  claim @distance == old @distance and @lives == old @lives
+  claim @scale == old @scale + if is_allowed and is_shared { 1 } else { 0 }
+  claim @is_shift_waiting == if is_allowed { not is_shared } else { old @is_shift_waiting }
+
+  if not @can_shift_up() { return }
+  if path.starts_group(@scale + 1, @distance) { @scale += 1 } else { @is_shift_waiting = true }
+}
+
+// Takes back a shift that's waiting, or else shifts down, which never has to wait.
+pub fn Run.shift_down(edit self) {
+  spec is_allowed = old @status is :ready | :hopping
+
+  claim @distance == old @distance and @lives == old @lives
+  claim @scale
+    == if is_allowed and not old @is_shift_waiting { max(old @scale - 1, 0) } else { old @scale }
+  claim @is_shift_waiting == (old @is_shift_waiting and not is_allowed)
+
+  if @status is not :ready | :hopping { return }
+  if @is_shift_waiting {
+    @is_shift_waiting = false
+  } else if @scale > 0 {
+    proof path.boundary_is_shared_below(@scale, @distance)
+    @scale -= 1
   }
 }
 
@@ -57,6 +132,7 @@ pub fn Run.pass_time(edit self, time: Duration) {
   require time >= 0s
 
   claim @distance == old @distance and @lives == old @lives
+  claim @scale == old @scale and @is_shift_waiting == old @is_shift_waiting
 
   if @status is :dazed(left) {
     @status = if time < left { :dazed(left - time) } else { :stumbled }

@@ -6,18 +6,20 @@ import ./path { Tile }
 
 const frame_time = 33ms
 
-type Command = hop(Tile) | quit
+type Command = hop(Tile) | shift_up | shift_down | quit
 
 table command_for(key: Key) -> Command? {
-  :char('l') or :char('L') => :hop(:long)
-  :char('s') or :char('S') => :hop(:short)
-  :char('q') or :char('Q') => :quit
-  else                     => none
+  :char('l') or :char('L')          => :hop(:long)
+  :char('s') or :char('S')          => :hop(:short)
+  :char(' ') or :up                 => :shift_up
+  :char('b') or :char('B') or :down => :shift_down
+  :char('q') or :char('Q')          => :quit
+  else                              => none
 }
 
 // This runs several times for each key or timer, so the state changes only inside a handler.
 pub fn show(edit app: App) {
-  ui.label("Distance {app.run.distance}  Lives {app.run.lives}")
+  ui.label("Distance {app.run.distance}  Scale {app.run.scale}  Lives {app.run.lives}")
   ui.label("Next {app.run.next_group().tile.letter}")
   if ui.every("frame", frame_time) { app.advance_to(ui.elapsed()) }
   ui.intercept_keys(event => {
@@ -32,6 +34,8 @@ pub fn show(edit app: App) {
 fn obey(edit app: App, command: Command) {
   match command {
     :hop(key) => app.hop(key)
+    :shift_up => app.shift_up()
+    :shift_down => app.shift_down()
     :quit => ui.quit()
   }
 }

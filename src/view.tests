@@ -30,3 +30,11 @@ test "a daze wears off as time passes" {
   _ = game.wait(1s)
   expect game.press("l").contains("Distance 1")
 }
+
+test "Space and Up shift up, and B and Down shift down" {
+  var game = Game.new()
+  _ = game.press("lsllslsllslls" + each(" ", "\x1b[A"))
+  expect game.app.run.scale == 1
+  _ = game.press(each("b", "\x1b[B"))
+  expect game.app.run.scale == 0
+}

@@ -26,6 +26,28 @@ pub proof fn groups_divide_the_path(scale: Size, position: Size, other: Size) {
   }
 }
 
+// A group ends where another starts. If it's short, the group above it ends there too.
+pub proof fn hop_lands_on_boundary(scale: Int, position: Int) {
+  require scale >= 0, position >= 0, is_boundary(scale, position)
+
+  spec tile = place_of(scale, position).tile
+  spec end = position + size_of(tile, scale)
+  claim is_boundary(scale, end)
+  claim (tile is :long) == is_boundary(scale + 1, position)
+  claim if tile is :short { is_boundary(scale + 1, end) }
+
+  place_has_position(scale + 1, position)
+  end_is_boundary(scale, position)
+  end_is_boundary(scale + 1, position)
+}
+
+// A boundary of one scale is a boundary of the scale below.
+pub proof fn boundary_is_shared_below(scale: Int, position: Int) {
+  require scale >= 1, position >= 0, is_boundary(scale, position)
+
+  claim is_boundary(scale - 1, position)
+}
+
 pub spec data Spot { rounds: Int, position: Int }
 
 pub spec fn breaks_period(spot: Spot, from: Int, period: Int) -> Bool {
@@ -119,6 +141,21 @@ proof fn same_place_throughout(scale: Int, position: Int, other: Int) {
   if position >= size_of(:long, scale) {
     place_has_position(scale + 1, position)
     same_place_throughout(scale + 1, position, other)
+  }
+}
+
+proof fn end_is_boundary(scale: Int, position: Int) {
+  require scale >= 0, position >= 0
+
+  spec place = place_of(scale, position)
+  spec end = place.start + size_of(place.tile, scale)
+  claim is_boundary(scale, end)
+
+  place_has_position(scale, position)
+  place_has_position(scale, end)
+  if place_of(scale, end).start < end {
+    same_place_throughout(scale, position, end - 1)
+    same_place_throughout(scale, end, end - 1)
   }
 }
 
