@@ -1,4 +1,5 @@
 // One run along the path. This module knows nothing about the screen or the clock.
+import ./pace
 import ./path { Group, Tile, is_boundary }
 
 pub const top_scale = 9
@@ -10,7 +11,10 @@ pub const starting_lives = 5
 // A fast player's next keys are already on their way when they stumble, so those are ignored.
 pub const daze_time = 600ms
 
-pub type Ending = out_of_lives | gave_up
+// The tide is never further behind than this, so an easy stretch can't pay for a hard one.
+pub const max_lead = 5s
+
+pub type Ending = caught | out_of_lives | gave_up
 
 pub type Status =
   | ready  // before the first hop
@@ -24,6 +28,8 @@ pub type Run {
   // How many tiles are behind the player.
   pub readonly distance: Size = 0,
   pub readonly lives: Size = starting_lives,
+  // How long the tide will take to reach the player, if they stand still.
+  pub readonly lead: Duration = max_lead,
   pub readonly scale: Scale = 0,
   // True if the player asked to shift up while they were inside a group of the next scale.
   pub readonly is_shift_waiting: Bool = false,
@@ -44,6 +50,7 @@ pub type Run {
     }
   }
   claim (@lives == 0) == (@status is :over(:out_of_lives))
+  claim 0s <= @lead <= max_lead and (@lead == 0s) == (@status is :over(:caught))
 
 pub fn Run.new() -> Run { Run {} }
 
@@ -53,6 +60,9 @@ pub fn Run.next_group(self) -> Group { path.group_at(@scale, @distance) }
 pub fn Run.hop(edit self, key: Tile) {
   spec next = (old self).next_group()
   spec is_heard = old @status is :ready | :hopping | :stumbled
+
+  // No key brings the tide closer.
+  claim @lead >= old @lead
 
   // **The right key** takes the player over exactly one group, and costs no life.
   claim if is_heard and key == next.tile {
@@ -85,6 +95,7 @@ pub fn Run.hop(edit self, key: Tile) {
     proof path.hop_lands_on_boundary(@scale, @distance)
     @distance_by_scale[@scale] += group.end - group.start
     @distance = group.end
+    @lead = min(@lead + pace.time_to_cover(group), max_lead)
     @status = :hopping
 
     // A shift only ever waits for a short group, which is the last in the group above it.
@@ -95,7 +106,9 @@ pub fn Run.hop(edit self, key: Tile) {
   }
 }
 
-pub fn Run.can_shift_up(self) -> Bool { @status is :ready | :hopping and @scale < top_scale }
+pub fn Run.can_shift_up(self) -> Bool {
+  @status is :ready | :hopping and @scale < top_scale and pace.is_open(@scale + 1, @distance)
+}
 
 // Shifts up now if both scales have a boundary here, and otherwise after the next hop.
 pub fn Run.shift_up(edit self) {
@@ -128,14 +141,19 @@ pub fn Run.shift_down(edit self) {
   }
 }
 
+// The tide waits for the first hop, and for a player who has stumbled.
 pub fn Run.pass_time(edit self, time: Duration) {
   require time >= 0s
 
   claim @distance == old @distance and @lives == old @lives
   claim @scale == old @scale and @is_shift_waiting == old @is_shift_waiting
+  claim @lead == if old @status is :hopping { max(old @lead - time, 0s) } else { old @lead }
 
-  if @status is :dazed(left) {
-    @status = if time < left { :dazed(left - time) } else { :stumbled }
+  match @status {
+    :hopping if time < @lead => @lead -= time
+    :hopping => (@lead, @status) = (0s, :over(:caught))
+    :dazed(left) => @status = if time < left { :dazed(left - time) } else { :stumbled }
+    :ready | :stumbled | :over(_) => {}
   }
 }
 

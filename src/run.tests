@@ -1,3 +1,5 @@
+import ./model
+
 // Plays L and S as hops, and + and - as shifts.
 fn Run.play(edit self, keys: Str) {
   for key in keys.chars {
@@ -74,11 +76,86 @@ test "a waiting shift outlasts a stumble" {
 
 test "shifting down takes back a waiting shift, and stops at scale 0" {
   expect run_after(opening + "L+-S").scale == 0
-  expect run_after(opening + "+L+-").scale == 1
+
+  // Scale 2 is open after 21 groups of scale 1, and the long one that follows leaves a shift
+  // waiting.
+  expect run_after(opening + "+" + model.path_letters()[8..22] + "+-").scale == 1
   expect run_after(opening + "+L--").scale == 0
 }
 
 test "each hop counts at the scale where it began" {
   run = run_after(opening + "L+S" + "SL" + "-LS")
   expect run.distance == 20 and run.distance_by_scale == [17, 3, 0, 0, 0, 0, 0, 0, 0, 0]
+}
+
+test "a scale is closed until the pace is fast enough" {
+  early = run_after("+LSLLSLS+")
+  expect early.scale == 0 and not early.is_shift_waiting
+  expect run_after("LSLLSLSL++").scale == 1
+}
+
+test "the tide waits for the first hop, and during a stumble" {
+  var run = run_after(each("", "LL"))
+  run.pass_time(1h)
+  run.pass_time(1h)
+  expect run.lead == 5s
+}
+
+test "the tide catches a player who stands still" {
+  var run = run_after("L")
+  run.pass_time(4999ms)
+  expect run.status is :hopping
+  run.pass_time(1ms)
+  run.play("S")
+  expect run.status == :over(:caught) and run.distance == 1
+}
+
+test "a hop gains the time that the pace takes to cover it" {
+  var run = run_after(model.path_letters()[..100])
+  run.pass_time(1s)
+  run.hop(run.next_group().tile)
+  expect run.lead == 4240ms
+}
+
+// Plays without a mistake at a steady rate, and shifts up when the pace is too much for that.
+fn steady_run(taps_per_minute: Int, highest_scale: Scale) -> Run {
+  var run = Run.new()
+  while run.status is not :over(_) {
+    is_outrun = 60.0 * pace.taps_per_second(run.scale, run.distance) > F64(taps_per_minute)
+    if is_outrun and run.scale < highest_scale { run.shift_up() }
+    run.hop(run.next_group().tile)
+    run.pass_time(1m / taps_per_minute)
+  }
+
+  run
+}
+
+test "each further scale takes the same fingers further, and the tide still wins" {
+  taps_per_minute = each(100, 180, 360)
+  var furthest = 0
+  for scale in 0..=top_scale {
+    run = steady_run(taps_per_minute, scale)
+    expect run.status == :over(:caught) and run.scale == scale and run.distance > furthest
+    furthest = run.distance
+  }
+}
+
+type Move = right_keys(u8) | hop(Tile) | up | down | wait(u8)
+
+test "any run keeps in step with the path of the plain model" (moves: List<Move>) {
+  var run = Run.new(), letters = model.path_letters()
+  for move in moves {
+    match move {
+      :right_keys(count) => for _ in 0..Int(count) / 8 { run.hop(run.next_group().tile) }
+      :hop(key) => run.hop(key)
+      :up => run.shift_up()
+      :down => run.shift_down()
+      :wait(time) => run.pass_time(10ms * Int(time))
+    }
+
+    beneath = model.replace_letters(run.next_group().tile.letter, run.scale)
+    while letters.size < run.distance + beneath.size { letters = model.replace_letters(letters, 1) }
+    expect letters[run.distance..].starts_with(beneath)
+    expect run.next_group().start == run.distance
+  }
 }
