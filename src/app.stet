@@ -2,11 +2,13 @@
 // caller says what time it is.
 import ./path { Tile }
 import ./run { Run }
+import ./scene { Hop }
 
 pub type App {
   pub readonly run: Run = Run.new(),
   // How long the program had been running at the latest event.
-  now: Duration = 0s,
+  pub readonly now: Duration = 0s,
+  pub readonly last_hop: Hop? = none,
 }
 
 pub fn App.new() -> App { App {} }
@@ -16,7 +18,11 @@ pub fn App.advance_to(edit self, now: Duration) {
   @now = now
 }
 
-pub fn App.hop(edit self, key: Tile) { @run.hop(key) }
+pub fn App.hop(edit self, key: Tile) {
+  before = @run.distance
+  @run.hop(key)
+  if @run.distance > before { @last_hop = Hop { tile: key, at: @now } }
+}
 
 pub fn App.shift_up(edit self) { @run.shift_up() }
 

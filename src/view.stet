@@ -3,6 +3,7 @@ import extra/term_ui as ui
 import extra/tui { Key }
 import ./app { App }
 import ./path { Tile }
+import ./scene
 
 const frame_time = 33ms
 
@@ -20,7 +21,9 @@ table command_for(key: Key) -> Command? {
 // This runs several times for each key or timer, so the state changes only inside a handler.
 pub fn show(edit app: App) {
   ui.label("Distance {app.run.distance}  Scale {app.run.scale}  Lives {app.run.lives}")
-  ui.label("Next {app.run.next_group().tile.letter}")
+  ui.canvas(
+    (edit frame) => frame.put_frame(0, 0, scene.draw(frame.columns, app.run, app.last_hop, app.now))
+  )
   if ui.every("frame", frame_time) { app.advance_to(ui.elapsed()) }
   ui.intercept_keys(event => {
     :key(key, :plain) = event else return false

@@ -1,0 +1,43 @@
+import ./player { run_at }
+
+fn picture(run: Run, last_hop: Hop? = none, now: Duration = 0s) -> List<Text> {
+  draw(60, run, last_hop, now).text().lines().map(line => "{line}")
+}
+
+test "the rows line up, and the path ends in fog" {
+  expect picture(run_at(2, 4)) == [
+    "scale 3  ── L ─╮╭── S ─╮╭──── L ────╮╭──── L ────╮",
+    "",
+    "                             o",
+    "         ~≈                 /Λ\\",
+    "         ≈≈~───╮╭──────╮╭──────╮╭───╮╭──────╮╭───╮░░░░░░░░░░",
+    "scale 2  ≈~│ S ││  L   ││  L   ││ S ││  L   ││ S │░░░░░░░░░░",
+    "         ~≈≈───╯╰──────╯╰──────╯╰───╯╰──────╯╰───╯░░░░░░░░░░",
+    "scale 1  ≈≈╰─L─╯╰─L─╯╰S╯╰─L─╯╰S╯╰─L─╯╰─L─╯╰S╯╰─L─╯",
+    "scale 0  ≈~≈━╸━╸━━╸━╸━━╸━━╸━╸━━╸━━╸━╸━━╸━╸━━╸━━╸━╸",
+  ]
+}
+
+test "a run begins on the shore" {
+  expect picture(Run.new())[5] == "scale 0  ≈~▓▓▓▓▓▓▓▓▓▓▓▓▓▓▓▓▓▓▓▓▓│  L   ││ S ││  L   ││  L"
+}
+
+test "a guide that's wider than the screen still shows its letter" {
+  lines = picture(run_at(9, 7))
+  expect lines[0] == "scale 14 ─╮╭────────────────────── L ───────────────────────"
+  expect lines[5] == "scale 9  ≈~│  L   ││ S ││  L   │░ ? ░░░░░░░░░░░░░░░░░░░░░░░░"
+}
+
+test "the path slides under a player who's in the air, and then comes to rest" {
+  run = run_at(0, 1)
+  hop = Hop { tile: :long, at: 1s }
+  expect picture(run, hop, 1s)[1].contains("\\o/")
+  expect picture(run, hop, 1s)[5].contains("▓│  L   ││ S ││  L   ││  L")
+  expect picture(run, hop, 1130ms) == picture(run, none, 1130ms)
+}
+
+test "the tide closes in as the lead runs out" {
+  var run = run_at(0, 1)
+  run.pass_time(4900ms)
+  expect picture(run)[3] == "         ~≈≈~≈≈~≈≈~≈≈~≈≈~≈≈~/Λ\\"
+}
