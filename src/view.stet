@@ -1,11 +1,15 @@
 // Which screen is showing, and what each key does.
 import extra/term_ui as ui
-import extra/tui { Key }
+import extra/tui { Frame, Key }
 import ./app { App }
 import ./path { Tile }
-import ./scene
+import ./play_screen
 
 const frame_time = 33ms
+
+// The game is drawn on a stage in the middle of the terminal.
+const max_stage_columns = 78
+const stage_rows = 19
 
 type Command = hop(Tile) | shift_up | shift_down | quit
 
@@ -20,10 +24,7 @@ table command_for(key: Key) -> Command? {
 
 // This runs several times for each key or timer, so the state changes only inside a handler.
 pub fn show(edit app: App) {
-  ui.label("Distance {app.run.distance}  Scale {app.run.scale}  Lives {app.run.lives}")
-  ui.canvas(
-    (edit frame) => frame.put_frame(0, 0, scene.draw(frame.columns, app.run, app.last_hop, app.now))
-  )
+  ui.canvas((edit frame) => draw(edit frame, app))
   if ui.every("frame", frame_time) { app.advance_to(ui.elapsed()) }
   ui.intercept_keys(event => {
     :key(key, :plain) = event else return false
@@ -41,4 +42,10 @@ fn obey(edit app: App, command: Command) {
     :shift_down => app.shift_down()
     :quit => ui.quit()
   }
+}
+
+fn draw(edit frame: Frame, app: App) {
+  var stage = Frame.new((min(frame.columns, max_stage_columns), min(frame.rows, stage_rows)))
+  play_screen.draw(edit stage, app)
+  frame.put_frame((frame.columns - stage.columns) / 2, (frame.rows - stage.rows) / 2, stage)
 }
