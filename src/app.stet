@@ -9,6 +9,8 @@ pub type App {
   // How long the program had been running at the latest event.
   pub readonly now: Duration = 0s,
   pub readonly last_hop: Hop? = none,
+  // The longest of the runs before this one, since the program started.
+  pub readonly earlier_best: Size? = none,
 }
 
 pub fn App.new() -> App { App {} }
@@ -27,3 +29,13 @@ pub fn App.hop(edit self, key: Tile) {
 pub fn App.shift_up(edit self) { @run.shift_up() }
 
 pub fn App.shift_down(edit self) { @run.shift_down() }
+
+pub fn App.give_up(edit self) { @run.give_up() }
+
+// Begins a new run, if this one is over.
+pub fn App.run_again(edit self) {
+  if @run.status is not :over(_) { return }
+  @earlier_best = max(@earlier_best else 0, @run.distance)
+  @run = Run.new()
+  @last_hop = none
+}

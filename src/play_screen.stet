@@ -26,7 +26,7 @@ pub fn draw(edit frame: Frame, app: App) {
     ("S", "short"),
     ("Space", "up"),
     ("B", "down"),
-    ("Q", "quit"),
+    ("Q", "end"),
   ])
 }
 

@@ -4,6 +4,7 @@ import extra/tui { Frame, Key }
 import ./app { App }
 import ./path { Tile }
 import ./play_screen
+import ./results_screen
 
 const frame_time = 33ms
 
@@ -11,13 +12,14 @@ const frame_time = 33ms
 const max_stage_columns = 78
 const stage_rows = 19
 
-type Command = hop(Tile) | shift_up | shift_down | quit
+type Command = hop(Tile) | shift_up | shift_down | confirm | quit
 
 table command_for(key: Key) -> Command? {
   :char('l') or :char('L')          => :hop(:long)
   :char('s') or :char('S')          => :hop(:short)
   :char(' ') or :up                 => :shift_up
   :char('b') or :char('B') or :down => :shift_down
+  :enter                            => :confirm
   :char('q') or :char('Q')          => :quit
   else                              => none
 }
@@ -40,12 +42,17 @@ fn obey(edit app: App, command: Command) {
     :hop(key) => app.hop(key)
     :shift_up => app.shift_up()
     :shift_down => app.shift_down()
-    :quit => ui.quit()
+    :confirm => app.run_again()
+    :quit => if app.run.status is :over(_) { ui.quit() } else { app.give_up() }
   }
 }
 
 fn draw(edit frame: Frame, app: App) {
   var stage = Frame.new((min(frame.columns, max_stage_columns), min(frame.rows, stage_rows)))
-  play_screen.draw(edit stage, app)
+  match app.run.status {
+    :over(ending) => results_screen.draw(edit stage, app, ending)
+    else => play_screen.draw(edit stage, app)
+  }
+
   frame.put_frame((frame.columns - stage.columns) / 2, (frame.rows - stage.rows) / 2, stage)
 }

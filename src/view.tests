@@ -81,3 +81,56 @@ test "the screen and the rule are enough to play every scale without a stumble" 
   expect game.app.run.lives == 5 and game.app.run.status is :hopping
   expect screen.contains("This is the top scale.") and screen.contains("?")
 }
+
+fn words_by_line(screen: Str) -> List<Text> {
+  screen.lines().map(line => line.words().list().join(" ")).filter(line => not line.is_empty())
+}
+
+test "the results show the distance at each scale" {
+  var game = Game.new()
+  _ = game.press("lsllslsl " + "lsl")
+  expect words_by_line(game.wait(5s))[1..] == [
+    "The tide caught you at scale 1.",
+    "Scale Tiles",
+    "0 8 {"▆".repeat(60)}",
+    "1 5 {"▆".repeat(38)}",
+    "2 0",
+    "3 0",
+    "4 0",
+    "5 0",
+    "6 0",
+    "7 0",
+    "8 0",
+    "9 0",
+    "Total 13",
+    "Enter run again Q quit",
+  ]
+}
+
+test "keys that were meant for the path don't dismiss the results" {
+  var game = Game.new()
+  results = game.press("lsq")
+  expect results.contains("You stopped at scale 0.") and game.press("lsl b") == results
+  expect not game.session.has_quit()
+  _ = game.press("q")
+  expect game.session.has_quit()
+}
+
+test "Enter starts again only after a run, and the best run is remembered" {
+  var game = Game.new()
+  expect game.press("lsl\r").contains("Distance 3")
+  expect game.press("q\r").contains("Distance 0")
+  expect game.press("lq").contains("Your best is 3.")
+  expect game.press("\rlslq").contains("Your best is 3.")
+  expect game.press("\rlsllq").contains("A new best! The last was 3.")
+}
+
+test "the last stumble says which key was right" {
+  var game = Game.new()
+  for keys in ["s", "ll", "ss", "ls", "ll"] {
+    _ = game.press(keys)
+    _ = game.wait(1s)
+  }
+
+  expect game.screen().contains("That tile was short, and that was your last life.")
+}
