@@ -6,6 +6,8 @@ import ./scene { Hop }
 
 pub type App {
   pub readonly run: Run = Run.new(),
+  // The instructions show during a pause, so the program starts in one.
+  pub readonly is_paused: Bool = true,
   // How long the program had been running at the latest event.
   pub readonly now: Duration = 0s,
   pub readonly last_hop: Hop? = none,
@@ -16,24 +18,35 @@ pub type App {
 pub fn App.new() -> App { App {} }
 
 pub fn App.advance_to(edit self, now: Duration) {
-  @run.pass_time(now - @now)
+  if not @is_paused { @run.pass_time(now - @now) }
   @now = now
 }
 
 pub fn App.hop(edit self, key: Tile) {
+  if @is_paused { return }
   before = @run.distance
   @run.hop(key)
   if @run.distance > before { @last_hop = Hop { tile: key, at: @now } }
 }
 
-pub fn App.shift_up(edit self) { @run.shift_up() }
+pub fn App.shift_up(edit self) {
+  if not @is_paused { @run.shift_up() }
+}
 
-pub fn App.shift_down(edit self) { @run.shift_down() }
+pub fn App.shift_down(edit self) {
+  if not @is_paused { @run.shift_down() }
+}
 
-pub fn App.give_up(edit self) { @run.give_up() }
+pub fn App.give_up(edit self) {
+  @run.give_up()
+  @is_paused = false
+}
 
-// Begins a new run, if this one is over.
-pub fn App.run_again(edit self) {
+pub fn App.pause(edit self) { @is_paused = @run.status is not :over(_) }
+
+// Ends a pause, or begins a new run if this one is over.
+pub fn App.carry_on(edit self) {
+  @is_paused = false
   if @run.status is not :over(_) { return }
   @earlier_best = max(@earlier_best else 0, @run.distance)
   @run = Run.new()

@@ -13,7 +13,7 @@ with Env = FakeEnv.new(),
 test "q quits, and the terminal is put back" {
   // If the q were lost, the program would rightly keep running.
   run_as_written()
-  Stdin.after(1s, "l")
+  Stdin.after(1s, "\rl")
   Stdin.after(2s, "qq")
   expect main() == 0 and Terminal.mode is :normal
   expect Stdout.out.contains("Distance")
@@ -35,4 +35,14 @@ test "the terminal is put back after SIGTERM" {
 test "it says so if there's no terminal" {
   Terminal.attached = false
   expect main() == 1 and Log.lines.any(line => line.contains("can't use the terminal"))
+}
+
+test "after Ctrl-Z the run is paused, and carries on where it was" {
+  run_as_written()
+  Stdin.after(1s, "\rls\x1a")
+  Stdin.after(20s, each("p", "\r") + "lq")
+  Stdin.after(21s, "q")
+  expect main() == 0
+  expect Stdout.out.contains("Paused") and Stdout.out.contains("You stopped at scale 0.")
+  expect Stdout.out.contains("Total          3")
 }

@@ -105,3 +105,15 @@ pub fn group_at(scale: Size, position: Size) -> Group {
 
   Group { tile, start, end: start + if tile is :long { long } else { short } }
 }
+
+// Returns the groups that start from `start`, which is a boundary, up to but not including `end`.
+pub fn groups_between(scale: Size, start: Size, end: Size) -> List<Group> {
+  var groups = List<Group>(), position = start
+  while position < end {
+    group = group_at(scale, position)
+    groups.push(group)
+    position = group.end
+  }
+
+  groups
+}

@@ -26,6 +26,7 @@ pub fn draw(edit frame: Frame, app: App) {
     ("S", "short"),
     ("Space", "up"),
     ("B", "down"),
+    ("P", "pause"),
     ("Q", "end"),
   ])
 }

@@ -2,7 +2,7 @@
 //
 // The player's own scale fades into fog ahead. A larger scale, the guide, always shows the group
 // that the player is in, so the next key can be worked out by replacing that group's letter.
-import ./path { Group, Tile }
+import ./path { Tile }
 import ./run { Run, Scale, top_scale }
 
 // `tiles_ahead` counts the groups that show at the player's own scale, and the guide is
@@ -57,7 +57,8 @@ pub fn width_of(tile: Tile, scales_above_player: Int) -> Int {
 pub fn row(run: Run, scale: Size, columns_behind: Size) -> List<Piece> {
   height = scale - run.scale
   var group = path.group_at(scale, run.distance)
-  var left = -groups_between(run.scale, group.start, run.distance).sum(own => width_of(own.tile, 0))
+  var left =
+    -path.groups_between(run.scale, group.start, run.distance).sum(own => width_of(own.tile, 0))
   while left > -columns_behind and group.start > 0 {
     group = path.group_at(scale, group.start - 1)
     left -= width_of(group.tile, height)
@@ -65,7 +66,7 @@ pub fn row(run: Run, scale: Size, columns_behind: Size) -> List<Piece> {
 
   end = if height > 0 { max(horizon(run), run.distance + 1) } else { horizon(run) }
   var pieces = List<Piece>()
-  for shown in groups_between(scale, group.start, end) {
+  for shown in path.groups_between(scale, group.start, end) {
     width = width_of(shown.tile, height)
     pieces.push(Piece { tile: shown.tile, left, width })
     left += width
@@ -79,23 +80,11 @@ pub data GuideGroup { tile: Tile, parts: List<Tile?>, hopped: Size }
 
 pub fn guide_group(run: Run) -> GuideGroup {
   group = path.group_at(guide_scale(run), run.distance)
-  parts = groups_between(run.scale, group.start, group.end)
+  parts = path.groups_between(run.scale, group.start, group.end)
   fog = horizon(run)
   GuideGroup {
     tile: group.tile,
     parts: parts.map(part => if part.start < fog { some(part.tile) } else { none }),
     hopped: parts.count(part => part.start < run.distance),
   }
-}
-
-// Returns the groups that start from `start`, which is a boundary, up to but not including `end`.
-fn groups_between(scale: Size, start: Size, end: Size) -> List<Group> {
-  var groups = List<Group>(), position = start
-  while position < end {
-    group = path.group_at(scale, position)
-    groups.push(group)
-    position = group.end
-  }
-
-  groups
 }

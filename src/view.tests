@@ -3,7 +3,14 @@ import ./model
 
 type Game { app: App, session: ui.Session }
 
-fn Game.new() -> Game { Game { app: App.new(), session: ui.Session.new((80, 24)) } }
+fn Game.launch(size: (Int, Int)) -> Game { Game { app: App.new(), session: ui.Session.new(size) } }
+
+// Returns a game that's past the instructions.
+fn Game.new() -> Game {
+  var game = Game.launch((80, 24))
+  _ = game.press("\r")
+  game
+}
 
 fn Game.screen(edit self) -> Text {
   edit app = @app
@@ -133,4 +140,61 @@ test "the last stumble says which key was right" {
   }
 
   expect game.screen().contains("That tile was short, and that was your last life.")
+}
+
+test "the instructions come first, and show the rule at work" {
+  var game = Game.launch((64, 19))
+  screen = game.press("lsl")
+  expect screen.contains("╭──L───╮╭─S─╮╭──L───╮╭──L───╮╭─S─╮╭──L───╮╭─S─╮╭──L───╮")
+  expect screen.contains("Enter start") and game.app.run.distance == 0
+  _ = game.press("q")
+  expect game.session.has_quit()
+}
+
+test "P stops the game, and hides the path" {
+  var game = Game.new()
+  _ = game.press("lsllslsl")
+  _ = game.wait(1s)
+  before = game.app.run
+  paused = game.press("p")
+  expect paused.contains("Paused") and not paused.contains("scale 0")
+  _ = game.press("ls b")
+  _ = game.wait(1h)
+  expect game.press(each("p", "\r")).contains("Distance 8") and game.app.run == before
+}
+
+test "a terminal that's too small pauses the game" {
+  var game = Game.new()
+  _ = game.press("ls")
+  game.session.resize(each((63, 24), (80, 18)))
+  expect game.screen().contains("needs a terminal of 64 by 19")
+  _ = game.wait(1h)
+  _ = game.press("\rs")
+  game.session.resize((64, 19))
+  expect game.screen().contains("Paused")
+  expect game.press("\rl").contains("Distance 3") and game.app.run.lives == 5
+}
+
+type Action = right_keys(u8) | key(u8) | wait(u8) | resize(u8, u8)
+
+test "any keys, waits and sizes leave a screen that agrees with the run" (actions: List<Action>) {
+  keys = ["l", "s", " ", "b", "p", "\r", "q", "x"]
+  var game = Game.new()
+  for action in actions {
+    match action {
+      :right_keys(count) => for _ in 0..Int(count) / 32 {
+        _ = game.press(game.app.run.next_group().tile.letter)
+      }
+      :key(choice) => _ = game.press(keys[choice % keys.size])
+      :wait(time) => _ = game.wait(20ms * Int(time))
+      :resize(columns, rows) => game.session.resize((Int(columns), Int(rows) / 4))
+    }
+
+    screen = game.screen()
+    if screen.contains("Lives") {
+      expect screen.contains("Distance {game.app.run.distance.with_commas()} ")
+    }
+
+    if game.session.has_quit() { return }
+  }
 }
