@@ -52,7 +52,7 @@ fn draw_guide_group(edit frame: Frame, run: Run) {
   }
 
   frame.put(0, group_row, group.tile.letter, Style { ..ink.of_tile(group.tile), bold: true })
-  frame.append(" from scale {sight.guide_scale(run)}, replaced {rounds}:", ink.plain)
+  frame.append(" from scale {sight.guide_scale(run)}, replaced {rounds}: ", ink.plain)
   for index, part in group.parts {
     is_next = index == group.hopped
     frame.append(if is_next { "›" } else { " " }, ink.strong)
