@@ -1,17 +1,41 @@
-// Types into the built program, PROGRAM, on a terminal of its own, and checks what it draws.
-//
-// Keep this to starting, a key or two and quitting. Test whole screens with a ui.Session.
+// Plays the built program, PROGRAM, on a terminal of its own. The run goes through every scale, and
+// about forty times as far as a person could, with keys that come from the replacement rule alone.
 import exec
 import net
 import settings
 import tasks
 import extra/tui
 
-// Plays the program's output on `screen`, which is a terminal emulator, until that shows `text`.
-fn wait_for(terminal: net.Conn, edit screen: tui.Pane, text: Str) {
-  while not screen.frame(0).text().contains(text) {
-    output = tasks.limit_waits(10s, () => terminal.next()) catch _ { none }
-    _ = screen.push(output else panic("it didn't show {text}, but {screen.frame(0).text()}"))
+const top_scale = 9
+
+// The terminal's buffers are small, so the screen is read after this many keys.
+const keys_at_once = 100
+
+type Player { terminal: net.ConnId, screen: tui.Pane, distance: Int = 0 }
+
+fn replace_letters(letters: Str, rounds: Int) -> Text {
+  var current: Text = letters
+  for _ in 0..rounds {
+    current = current.char_list().map(letter => if letter == 'l' { "ls" } else { "l" }).join("")
+  }
+
+  current
+}
+
+// Plays the program's output on a terminal emulator, until that shows `text`.
+fn Player.wait_for(edit self, text: Str) {
+  while not @screen.frame(0).text().contains(text) {
+    output = tasks.limit_waits(10s, () => @terminal.next()) catch _ { none }
+    _ = @screen.push(output else panic("it didn't show {text}, but {@screen.frame(0).text()}"))
+  }
+}
+
+fn Player.hop(edit self, keys: Str, scale: Int) {
+  for start in 0..keys.size by keys_at_once {
+    batch = keys[start..min(start + keys_at_once, keys.size)]
+    @terminal.add(batch.bytes)
+    @distance += replace_letters(batch, scale).size
+    @wait_for("Distance {@distance.with_commas()}")
   }
 }
 
@@ -27,15 +51,31 @@ fn main() {
 
   :started(child) = exec.start(program, options) else panic("it didn't start")
   terminal = Exec.stream(child, :input) else panic("it has no terminal")
-  var screen = tui.Pane.new(80, 24, 0)
-  wait_for(terminal, edit screen, "Enter start")
-  terminal.add("\r".bytes)
-  wait_for(terminal, edit screen, "Distance 0")
-  terminal.add("l".bytes)
-  wait_for(terminal, edit screen, "Distance 1")
-  terminal.add("qq".bytes)
+  var player = Player { terminal, screen: tui.Pane.new(80, 24, 0) }
+  player.wait_for("Enter start")
+  player.terminal.add("\r".bytes)
+
+  // The first 233 groups of any scale are the first 144 of the next.
+  path = replace_letters("l", 19)
+  player.hop(path[..144], 0)
+  for scale in 0..top_scale {
+    player.hop(path[144..233], scale)
+    player.terminal.add(" ".bytes)
+  }
+
+  player.hop(path[144..], top_scale)
+  for text in [
+    "The tide caught you at scale 9.",
+    "0        233",
+    "9    821,094",
+    "Total    832,040",
+  ] {
+    player.wait_for(text)
+  }
+
+  player.terminal.add("q".bytes)
 
   // Read to the end, since it can't end while the terminal's buffer is full.
-  while tasks.limit_waits(10s, () => terminal.next()) is not none {}
+  while tasks.limit_waits(10s, () => player.terminal.next()) is not none {}
   if not exec.wait_for_end(child) is :exited(0) { panic("it didn't end cleanly") }
 }
