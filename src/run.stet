@@ -55,7 +55,25 @@ pub type Run {
 pub fn Run.new() -> Run { Run {} }
 
 // Returns what the player has to hop next.
-pub fn Run.next_group(self) -> Group { path.group_at(@scale, @distance) }
+pub fn Run.next_group(self) -> Group {
+  claim result.start == @distance and result.tile == path.place_of(@scale, @distance).tile
+  claim result.end == @distance + path.size_of(result.tile, @scale)
+
+  path.group_at(@scale, @distance)
+}
+
+// **No guessing.** The tiles that a hop crosses are the ones that its key turns into by the
+// replacement rule, whatever shifts and stumbles came before.
+pub proof fn key_follows_from_rule(run: Run, rounds: Size) {
+  require run.scale <= rounds, run.distance < path.grown(:long, rounds).size
+
+  claim if run.next_group() returns next {
+    next.end <= path.grown(:long, rounds).size
+      and path.grown(:long, rounds)[run.distance..next.end] == path.grown(next.tile, run.scale)
+  }
+
+  path.place_is_on_path(run.scale, run.distance, rounds)
+}
 
 pub fn Run.hop(edit self, key: Tile) {
   spec next = (old self).next_group()
@@ -158,5 +176,7 @@ pub fn Run.pass_time(edit self, time: Duration) {
 }
 
 pub fn Run.give_up(edit self) {
+  claim @status is :over(_) and @distance == old @distance and @scale == old @scale
+
   if @status is not :over(_) { @status = :over(:gave_up) }
 }

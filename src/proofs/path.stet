@@ -159,7 +159,7 @@ proof fn end_is_boundary(scale: Int, position: Int) {
   }
 }
 
-proof fn place_is_on_path(scale: Int, position: Int, rounds: Int) {
+pub proof fn place_is_on_path(scale: Int, position: Int, rounds: Int) {
   require 0 <= scale <= rounds, 0 <= position < grown(:long, rounds).size
   decreases rounds - scale
 
