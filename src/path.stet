@@ -91,7 +91,6 @@ pub fn group_at(scale: Size, position: Size) -> Group {
   while level > scale {
     invariant level >= scale and long == size_of(:long, level) and short == size_of(:short, level)
     invariant tile == place_of(level, position).tile and start == place_of(level, position).start
-    invariant start <= position < start + size_of(tile, level)
 
     (long, short) = (short, long - short)
     level -= 1

@@ -151,12 +151,7 @@ pub fn Run.shift_down(edit self) {
   claim @is_shift_waiting == (old @is_shift_waiting and not is_allowed)
 
   if @status is not :ready | :hopping { return }
-  if @is_shift_waiting {
-    @is_shift_waiting = false
-  } else if @scale > 0 {
-    proof path.boundary_is_shared_below(@scale, @distance)
-    @scale -= 1
-  }
+  if @is_shift_waiting { @is_shift_waiting = false } else if @scale > 0 { @scale -= 1 }
 }
 
 // The tide waits for the first hop, and for a player who has stumbled.

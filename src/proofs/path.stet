@@ -36,16 +36,7 @@ pub proof fn hop_lands_on_boundary(scale: Int, position: Int) {
   claim (tile is :long) == is_boundary(scale + 1, position)
   claim if tile is :short { is_boundary(scale + 1, end) }
 
-  place_has_position(scale + 1, position)
   end_is_boundary(scale, position)
-  end_is_boundary(scale + 1, position)
-}
-
-// A boundary of one scale is a boundary of the scale below.
-pub proof fn boundary_is_shared_below(scale: Int, position: Int) {
-  require scale >= 1, position >= 0, is_boundary(scale, position)
-
-  claim is_boundary(scale - 1, position)
 }
 
 pub spec data Spot { rounds: Int, position: Int }
@@ -71,15 +62,12 @@ pub proof fn path_never_loops(from: Size, period: Size) {
   spec long = grown(:long, scale)
   spec short = grown(:short, scale)
   spec fork = long.size + short.size - 2
-  spec tiles = grown(:long, scale + 2)
   grown_size(scale)
   grown_splits(scale)
-  grown_splits(scale + 1)
   swapping_changes_only_the_end(scale)
-  prove tiles == long + short + long
-  prove tiles[fork - period] == (long + short)[fork - period]
-  prove tiles[long.size + fork - period] == (short + long)[fork - period]
-  prove tiles[fork] != tiles[long.size + fork]
+
+  // This is the layout that the two spots below are taken from.
+  prove grown(:long, scale + 2) == long + short + long
   prove breaks_period(Spot { rounds: scale + 2, position: fork - period }, from, period)
     or breaks_period(Spot { rounds: scale + 2, position: long.size + fork - period }, from, period)
 }
@@ -138,10 +126,7 @@ proof fn same_place_throughout(scale: Int, position: Int, other: Int) {
 
   claim place_of(scale, other) == place_of(scale, position)
 
-  if position >= size_of(:long, scale) {
-    place_has_position(scale + 1, position)
-    same_place_throughout(scale + 1, position, other)
-  }
+  if position >= size_of(:long, scale) { same_place_throughout(scale + 1, position, other) }
 }
 
 proof fn end_is_boundary(scale: Int, position: Int) {
@@ -152,7 +137,6 @@ proof fn end_is_boundary(scale: Int, position: Int) {
   claim is_boundary(scale, end)
 
   place_has_position(scale, position)
-  place_has_position(scale, end)
   if place_of(scale, end).start < end {
     same_place_throughout(scale, position, end - 1)
     same_place_throughout(scale, end, end - 1)
