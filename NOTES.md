@@ -18,3 +18,17 @@
 5. My distances at each scale add up to the distance that I really went.
 6. Each shift up slows the tapping and hides more, but the screen always shows enough to work out
    the next key.
+
+## Other rules
+- Distance counts the tiles of scale 0, and a long and a short each count as one.
+- The pace depends on the distance and not on the time. It's 70 + 8√distance + distance tiles a
+  minute.
+- A hop gains the time that the pace takes to cover its tiles, up to a lead of 5 seconds. The gap
+  between the tide and the player shows that lead, and isn't a distance along the path.
+- The tide waits for the first hop, during a pause, and from a stumble until the right key.
+- A stumble shows the tile that was missed. Hops are ignored for 0.6 seconds, and shifts until the
+  right key. More wrong keys before then cost nothing.
+- A scale opens when the pace would cover 50 of its long groups in a minute. A shift to a closed
+  scale is ignored, and so is a second shift up while one is waiting.
+- Ctrl-Z pauses the run, and so does a terminal that's too small. A pause hides the path.
+- The results compare a run with the best one since the program started.
