@@ -31,4 +31,5 @@
 - A scale opens when the pace would cover 50 of its long groups in a minute. A shift to a closed
   scale is ignored, and so is a second shift up while one is waiting.
 - Ctrl-Z pauses the run, and so does a terminal that's too small. A pause hides the path.
+- A terminal of fewer than 74 columns shows less of the path behind the player, and never less ahead.
 - The results compare a run with the best one since the program started.

@@ -16,3 +16,28 @@ pub fn replace_letters(letters: Str, rounds: Int) -> Text {
 
 // Returns the first 2,584 tiles of the path.
 pub fn path_letters() -> Text { replace_letters("L", 16) }
+
+// Returns the letters of `count` groups of this scale, from the one that starts at `distance`.
+// Every scale spells the same path.
+pub fn letters_from(scale: Int, distance: Int, count: Int) -> Text {
+  first = groups_behind(scale, distance)
+  first_letters(first + count)[first..]
+}
+
+// Returns how many whole groups of this scale there are in the first `distance` tiles.
+pub fn groups_behind(scale: Int, distance: Int) -> Int {
+  (long, short) = (replace_letters("L", scale).size, replace_letters("S", scale).size)
+  var covered = 0, count = 0
+  for letter in first_letters(distance / short + 1).chars {
+    covered += if letter == 'L' { long } else { short }
+    if covered <= distance { count += 1 }
+  }
+
+  count
+}
+
+fn first_letters(count: Int) -> Text {
+  var letters = "L"
+  while letters.size < count { letters = replace_letters(letters, 1) }
+  letters[..count]
+}

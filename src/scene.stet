@@ -12,11 +12,8 @@ const guide_row = 0
 const tile_row = 4
 const label_width = 9
 
-// The column of the boundary where the player stands, counted from the end of the labels.
-const boundary = 23
-
-// The middle of a short tile, so that the player fits on either kind.
-const player_column = boundary - 3
+// How much of the path shows behind the player, if the terminal is wide enough.
+const max_columns_behind = 23
 
 const hop_time = 130ms
 const wave_time = 250ms
@@ -34,12 +31,20 @@ const bar = Outline { left: "━", fill: "━", right: "╸" }
 
 pub fn draw(columns: Int, run: Run, last_hop: Hop?, now: Duration) -> Frame {
   var strip = Frame.new((columns - label_width, height))
+
+  // The column of the boundary where the player stands, counted from the end of the labels. A
+  // narrow terminal loses some of the path behind, and none of what the player may see ahead.
+  boundary = min(max_columns_behind, strip.columns - sight.max_columns_ahead())
+
+  // The middle of a short tile, so that the player fits on either kind.
+  player_column = boundary - 3
+
   slide = if last_hop is some(hop) { columns_left_to_slide(hop, now) } else { 0 }
   draw_guide(edit strip, run, boundary + slide)
   draw_tiles(edit strip, run, boundary + slide)
   draw_beneath(edit strip, run, boundary + slide)
-  draw_tide(edit strip, run.lead, now)
-  draw_player(edit strip, run, slide > 0)
+  draw_tide(edit strip, player_column, run.lead, now)
+  draw_player(edit strip, player_column, run, slide > 0)
 
   var frame = Frame.new((columns, height))
   frame.put_frame(label_width, 0, strip)
@@ -129,7 +134,7 @@ fn draw_letter(edit strip: Frame, origin: Int, line: Int, piece: Piece, style: S
 }
 
 // The gap between the tide and the player shows the lead, and is the same at every scale.
-fn draw_tide(edit strip: Frame, lead: Duration, now: Duration) {
+fn draw_tide(edit strip: Frame, player_column: Int, lead: Duration, now: Duration) {
   reach = player_column - (player_column - 3) * lead.ms() / max_lead.ms()
   phase = now.ms() / wave_time.ms()
   for line in tile_row - 1..height {
@@ -145,7 +150,7 @@ fn draw_tide(edit strip: Frame, lead: Duration, now: Duration) {
   }
 }
 
-fn draw_player(edit strip: Frame, run: Run, is_in_air: Bool) {
+fn draw_player(edit strip: Frame, player_column: Int, run: Run, is_in_air: Bool) {
   (top, lines, style) = match run.status {
     :dazed(_) | :stumbled => (tile_row - 2, [" * ", "_o_"], ink.danger)
     _ if is_in_air => (tile_row - 3, ["\\o/", "/ \\"], ink.strong)

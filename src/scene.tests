@@ -1,7 +1,8 @@
 import ./player { run_at }
 
+// Draws the scene at the least width that leaves the player in their usual place.
 fn picture(run: Run, last_hop: Hop? = none, now: Duration = 0s) -> List<Text> {
-  draw(60, run, last_hop, now).text().lines().map(line => "{line}")
+  draw(74, run, last_hop, now).text().lines().map(line => "{line}")
 }
 
 test "the rows line up, and the path ends in fog" {
@@ -10,22 +11,23 @@ test "the rows line up, and the path ends in fog" {
     "",
     "                             o",
     "         ~≈                 /Λ\\",
-    "         ≈≈~───╮╭──────╮╭──────╮╭───╮╭──────╮╭───╮░░░░░░░░░░",
-    "scale 2  ≈~│ S ││  L   ││  L   ││ S ││  L   ││ S │░░░░░░░░░░",
-    "         ~≈≈───╯╰──────╯╰──────╯╰───╯╰──────╯╰───╯░░░░░░░░░░",
+    "         ≈≈~───╮╭──────╮╭──────╮╭───╮╭──────╮╭───╮░░░░░░░░░░░░░░░░░░░░░░░░",
+    "scale 2  ≈~│ S ││  L   ││  L   ││ S ││  L   ││ S │░░░░░░░░░░░░░░░░░░░░░░░░",
+    "         ~≈≈───╯╰──────╯╰──────╯╰───╯╰──────╯╰───╯░░░░░░░░░░░░░░░░░░░░░░░░",
     "scale 1  ≈≈╰─L─╯╰─L─╯╰S╯╰─L─╯╰S╯╰─L─╯╰─L─╯╰S╯╰─L─╯",
     "scale 0  ≈~≈━╸━╸━━╸━╸━━╸━━╸━╸━━╸━━╸━╸━━╸━╸━━╸━━╸━╸",
   ]
 }
 
 test "a run begins on the shore" {
-  expect picture(Run.new())[5] == "scale 0  ≈~▓▓▓▓▓▓▓▓▓▓▓▓▓▓▓▓▓▓▓▓▓│  L   ││ S ││  L   ││  L"
+  expect picture(Run.new())[5]
+    == "scale 0  ≈~▓▓▓▓▓▓▓▓▓▓▓▓▓▓▓▓▓▓▓▓▓│  L   ││ S ││  L   ││  L   ││ S ││  L   │"
 }
 
 test "a guide that's wider than the screen still shows its letter" {
   lines = picture(run_at(9, 7))
-  expect lines[0] == "scale 14 ─╮╭────────────────────── L ───────────────────────"
-  expect lines[5] == "scale 9  ≈~│  L   ││ S ││  L   │░ ? ░░░░░░░░░░░░░░░░░░░░░░░░"
+  expect lines[0] == "scale 14 ─╮╭───────────────────────────── L ──────────────────────────────"
+  expect lines[5] == "scale 9  ≈~│  L   ││ S ││  L   │░ ? ░░░░░░░░░░░░░░░░░░░░░░░░░░░░░░░░░░░░░░"
 }
 
 test "the path slides under a player who's in the air, and then comes to rest" {
@@ -40,4 +42,15 @@ test "the tide closes in as the lead runs out" {
   var run = run_at(0, 1)
   run.pass_time(4900ms)
   expect picture(run)[3] == "         ~≈≈~≈≈~≈≈~≈≈~≈≈~≈≈~/Λ\\"
+}
+
+test "in the narrowest terminal the player stands further left, and the tide still closes in" {
+  var run = run_at(0, 7)
+  expect draw(64, run, none, 0s).text().lines()[3..6] == [
+    "         ~≈       /Λ\\",
+    "         ≈≈~────╮╭───╮╭──────╮╭──────╮╭───╮╭──────╮╭──────╮╭───╮",
+    "scale 0  ≈~ L   ││ S ││  L   ││  L   ││ S ││  L   ││  L   ││ S │",
+  ]
+  run.pass_time(4900ms)
+  expect draw(64, run, none, 0s).text().lines()[3] == "         ~≈≈~≈≈~≈≈/Λ\\"
 }

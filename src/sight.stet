@@ -52,6 +52,14 @@ pub fn width_of(tile: Tile, scales_above_player: Int) -> Int {
   path.group_size(tile, scales_above_player + 4)
 }
 
+// Returns the most room that the tiles ahead of the player can need. Scale 0 shows the most of
+// them, and the path never has three long tiles in a row.
+pub fn max_columns_ahead() -> Int {
+  tiles = sight_at(0).tiles_ahead
+  shorts = tiles / 3
+  shorts * width_of(:short, 0) + (tiles - shorts) * width_of(:long, 0)
+}
+
 // Returns the pieces of one scale that the player may see, from left to right. They go back at
 // least `columns_behind`, or to the start of the path.
 pub fn row(run: Run, scale: Size, columns_behind: Size) -> List<Piece> {

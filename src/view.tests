@@ -1,31 +1,5 @@
-// A Session runs the view with no terminal.
+import ./game { Game }
 import ./model
-
-type Game { app: App, session: ui.Session }
-
-fn Game.launch(size: (Int, Int)) -> Game { Game { app: App.new(), session: ui.Session.new(size) } }
-
-// Returns a game that's past the instructions.
-fn Game.new() -> Game {
-  var game = Game.launch((80, 24))
-  _ = game.press("\r")
-  game
-}
-
-fn Game.screen(edit self) -> Text {
-  edit app = @app
-  @session.render((edit provider) => with ui.View = edit provider { show(edit app) }).text()
-}
-
-fn Game.press(edit self, keys: Str) -> Text {
-  @session.send_keys(keys)
-  @screen()
-}
-
-fn Game.wait(edit self, time: Duration) -> Text {
-  @session.advance(time)
-  @screen()
-}
 
 test "L and S hop, with or without Caps Lock" {
   var game = Game.new()

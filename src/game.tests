@@ -1,0 +1,55 @@
+// The whole game for tests. A Session runs the view with no terminal.
+import extra/term_ui as ui
+import extra/tui { Frame }
+import ./app { App }
+import ./run { Scale }
+import ./view
+
+pub data Game { app: App, session: ui.Session }
+
+pub fn Game.launch(size: (Int, Int)) -> Game {
+  Game { app: App.new(), session: ui.Session.new(size) }
+}
+
+// Returns a game that's past the instructions.
+pub fn Game.new(size: (Int, Int) = (80, 24)) -> Game {
+  var game = Game.launch(size)
+  _ = game.press("\r")
+  game
+}
+
+// Returns a game whose player has shifted up to this scale as early as they could.
+pub fn Game.at(scale: Scale, size: (Int, Int) = (80, 24)) -> Game {
+  var game = Game.new(size)
+  while game.app.run.scale < scale {
+    game.app.hop(game.app.run.next_group().tile)
+    if game.app.run.scale < scale { game.app.shift_up() }
+  }
+
+  _ = game.wait(130ms)
+  game
+}
+
+pub fn Game.frame(edit self) -> Frame {
+  edit app = @app
+  @session.render((edit provider) => with ui.View = edit provider { view.show(edit app) })
+}
+
+pub fn Game.screen(edit self) -> Text { @frame().text() }
+
+pub fn Game.press(edit self, keys: Str) -> Text {
+  @session.send_keys(keys)
+  @screen()
+}
+
+pub fn Game.wait(edit self, time: Duration) -> Text {
+  @session.advance(time)
+  @screen()
+}
+
+// Presses the right key, and returns the screen once the path has stopped sliding.
+pub fn Game.hop(edit self) -> Text {
+  @session.send_keys(@app.run.next_group().tile.letter)
+  _ = @frame()
+  @wait(130ms)
+}
