@@ -41,3 +41,16 @@ fn first_letters(count: Int) -> Text {
   while letters.size < count { letters = replace_letters(letters, 1) }
   letters[..count]
 }
+
+// The letter of a group, and how many of its parts are behind the player.
+pub data Standing { letter: Text, hopped: Int }
+
+// Returns where a player at `scale` stands in the group that's `height` scales above.
+pub fn standing(scale: Int, height: Int, distance: Int) -> Standing {
+  above = groups_behind(scale + height, distance)
+  letters = first_letters(above + 1)
+  Standing {
+    letter: letters[above..],
+    hopped: groups_behind(scale, distance) - replace_letters(letters[..above], height).size,
+  }
+}

@@ -1,14 +1,19 @@
 // These tests read the whole screen, and compare it with the plain model.
+import extra/term_ui as ui
 import ./game { Game }
 import ./model
 import ./run { Scale }
-import ./reading { letters_ahead, letters_from_highlight }
+import ./reading { letters_ahead, letters_from_highlight, line_with }
 
 // How many tiles show ahead at each scale.
 const tiles_shown = [6, 4, 3, 2, 1, 0, 0, 0, 0, 0]
 
-// Enough hops to meet every stretch of six tiles that the path has, and to cross the widest guide.
-const hops_to_see_everything = 21
+// How many scales above the player's the top row is.
+const guide_heights = [1, 1, 1, 1, 1, 1, 2, 3, 4, 5]
+
+// Enough hops to meet every stretch of six tiles that the path has, and every place in a long and a
+// short group of the highest guide.
+const hops_to_see_everything = 34
 
 test "less shows ahead at each scale, in every width of terminal" {
   scale: Scale = each(0..=9)
@@ -26,5 +31,61 @@ test "scale 0 shows more than scale 1 even while the path is sliding" {
     expect game.press(game.app.run.next_group().tile.letter).contains("\\o/")
     expect letters_from_highlight(game.frame())
       .starts_with(model.letters_from(0, game.app.run.distance, tiles_shown[1] + 1))
+  }
+}
+
+// Returns the line that should spell out the current group, if this many tiles show ahead.
+fn group_line(scale: Int, distance: Int, shown: Int) -> Text {
+  height = guide_heights[scale]
+  standing = model.standing(scale, height, distance)
+  rounds = ["once", "twice", "3 times", "4 times", "5 times"][height - 1]
+  var line = "{standing.letter} from scale {scale + height}, replaced {rounds}: "
+  for index, letter in model.replace_letters(standing.letter, height).char_list() {
+    is_hidden = index >= standing.hopped + shown
+    if index == standing.hopped {
+      line.add(if is_hidden { "›?" } else { "›{letter}" })
+    } else {
+      line.add(if is_hidden { " ·" } else { " {letter}" })
+    }
+  }
+
+  line
+}
+
+expect group_line(7, 123, 0) == "L from scale 10, replaced 3 times:  L S L L›?"
+
+test "the current group is spelled out as the rule gives it, as far as the fog" {
+  scale: Scale = each(0..=9)
+  var game = Game.at(scale, (each(64, 80), 19))
+  for _ in 0..hops_to_see_everything {
+    screen = game.hop()
+    expect line_with(screen, "from scale").trim()
+      == group_line(scale, game.app.run.distance, tiles_shown[scale])
+  }
+}
+
+test "a stumble shows the right letter on the path and in the group, and no further one" {
+  scale: Scale = each(0..=9)
+  var game = Game.at(scale, (64, 19))
+  for _ in 0..each(0..5) { _ = game.hop() }
+  distance = game.app.run.distance
+  right = model.letters_from(scale, distance, 1)
+  _ = game.press(if right == "L" { "s" } else { "l" })
+  screen = game.wait(1s)
+  shown = max(tiles_shown[scale], 1)
+  expect letters_from_highlight(game.frame()) == model.letters_from(scale, distance, shown)
+  expect line_with(screen, "from scale") == group_line(scale, distance, shown)
+  expect screen.contains("That tile is {if right == "L" { "long" } else { "short" }}.")
+  expect screen.contains("Press {right} to go on.")
+}
+
+test "only the next key is highlighted, on the path and in the group" {
+  scale: Scale = each(0..=9)
+  var game = Game.at(scale)
+  for _ in 0..5 {
+    _ = game.hop()
+    next = model.letters_from(scale, game.app.run.distance, 1)
+    expect ui.highlighted_text(game.frame()).words().list().join(" ")
+      == if tiles_shown[scale] > 0 { "{next} {next}" } else { "?" }
   }
 }
