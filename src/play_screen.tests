@@ -89,3 +89,16 @@ test "only the next key is highlighted, on the path and in the group" {
       == if tiles_shown[scale] > 0 { "{next} {next}" } else { "?" }
   }
 }
+
+test "the reminder gives the replacement rule" {
+  var game = Game.at(each(0..=9), (each(64, 80), 19))
+  screen = game.screen()
+  expect reading.rule(screen)
+    == reading.Rule { long: model.replace_letters("L", 1), short: model.replace_letters("S", 1) }
+  expect line_with(screen, "Rule").ends_with("  Rule  L → L S   S → L")
+}
+
+test "the last line says what each key does" {
+  var game = Game.new((64, 19))
+  expect game.screen().ends_with("\nL long   S short   Space up   B down   P pause   Q end")
+}

@@ -24,3 +24,34 @@ pub fn letters_from_highlight(frame: Frame) -> Text {
   next = tiles.find_where(run => run.style.reverse) else panic("no tile is highlighted")
   letters_in(tiles[next..].map(run => run.text).join(""))
 }
+
+// What the reminder says that each tile is replaced by.
+pub data Rule { long: Text, short: Text }
+
+pub fn rule(screen: Str) -> Rule {
+  (_, some(reminder)) = line_with(screen, "Rule ").cut_text("Rule  L → ") else panic("no L")
+  (long, some(short)) = reminder.cut_text("   S → ") else panic("no S")
+  Rule { long: letters_in(long), short: letters_in(short) }
+}
+
+// Works out the next key from the screen's own rule, and the group that it says the player is in.
+pub fn next_key(screen: Str) -> Text {
+  line = line_with(screen, " from scale ")
+  (intro, some(parts)) = line.trim().cut(':') else panic("no tiles")
+  rounds = match intro.words().list()[5] {
+    "once" => 1
+    "twice" => 2
+    count => count.to_int() else panic("no count")
+  }
+
+  shown = rule(screen)
+  var letters: Text = intro[..1]
+  for _ in 0..rounds {
+    letters = letters.char_list()
+      .map(letter => if letter == 'L' { shown.long } else { shown.short })
+      .join("")
+  }
+
+  hopped = parts.cut_text("›").0.words().count()
+  letters[hopped..hopped + 1]
+}

@@ -1,5 +1,5 @@
 import ./game { Game }
-import ./model
+import ./reading
 
 test "L and S hop, with or without Caps Lock" {
   var game = Game.new()
@@ -37,25 +37,11 @@ test "a stumble costs a heart, and says which key was right" {
   expect game.wait(1s).contains("Press S to go on.")
 }
 
-// Works out the next key from the text on the screen, by the replacement rule alone.
-fn key_from(screen: Str) -> Text {
-  line = screen.lines().first_where(line => line.contains(" from scale ")) else panic("no guide")
-  (intro, some(parts)) = line.trim().cut(':') else panic("no tiles")
-  rounds = match intro.words().list()[5] {
-    "once" => 1
-    "twice" => 2
-    count => count.to_int() else panic("no count")
-  }
-
-  hopped = parts.cut_text("›").0.words().count()
-  model.replace_letters(intro[..1], rounds)[hopped..hopped + 1]
-}
-
-test "the screen and the rule are enough to play every scale without a stumble" {
-  var game = Game.new(), screen = game.screen()
+test "the screen alone is enough to play every scale without a stumble" {
+  var game = Game.new(each((64, 19), (80, 24))), screen = game.screen()
   for _ in 0..400 {
     if screen.contains("Space shifts up") { screen = game.press(" ") }
-    _ = game.press(key_from(screen))
+    _ = game.press(reading.next_key(screen))
     screen = game.wait(300ms)
   }
 

@@ -1,0 +1,33 @@
+import ./game { Game }
+
+test "the instructions give the rule, with each tile above the ones that replace it" {
+  var game = Game.launch((64, 19))
+  expect game.screen().lines() == [
+    "THE PATH THAT NEVER REPEATS",
+    "",
+    "Replace each long tile with a long and a short, and each short",
+    "with a long. Do that forever, and you have the path.",
+    "",
+    "  ╭──────────────────────────L──────────────────────────╮",
+    "  ╭───────────────L────────────────╮╭─────────S─────────╮",
+    "  ╭─────────L─────────╮╭─────S─────╮╭─────────L─────────╮",
+    "  ╭─────L─────╮╭──S───╮╭─────L─────╮╭─────L─────╮╭──S───╮",
+    "  ╭──L───╮╭─S─╮╭──L───╮╭──L───╮╭─S─╮╭──L───╮╭─S─╮╭──L───╮",
+    "",
+    "Hop it with L and S, ahead of a tide that keeps speeding up.",
+    "A wrong key costs a life.",
+    "",
+    "Space or ↑ shifts up, so that one tap hops a whole group, and",
+    "B or ↓ shifts back down. The higher you go, the less you see,",
+    "until you have to work out each tile from the group above it.",
+    "",
+    "Enter start   Q quit",
+  ]
+}
+
+test "a pause shows nothing of the path that the instructions at the start don't" {
+  var fresh = Game.launch((64, 19)), game = Game.at(each(1..=9), (64, 19))
+  (start, paused) = (fresh.screen(), game.press("p"))
+  expect paused.lines()[1..18] == start.lines()[1..18]
+  expect paused.ends_with("\nEnter carry on   Q end the run")
+}
