@@ -102,3 +102,53 @@ test "the last line says what each key does" {
   var game = Game.new((64, 19))
   expect game.screen().ends_with("\nL long   S short   Space up   B down   P pause   Q end")
 }
+
+test "the header gives the pace at the player's own scale, to the nearest tenth" {
+  scale: Scale = each(0..=9)
+  var game = Game.at(scale, (each(64, 80), 19))
+  for _ in 0..hops_to_see_everything {
+    shown = reading.taps_per_second(game.hop(), "Pace")
+    expect (shown - model.taps_per_second(scale, game.app.run.distance)).abs() < 0.0501
+  }
+}
+
+test "a shift up lowers the pace to what the advice promised, and a shift down puts it back" {
+  scale: Scale = each(1..=9)
+  var game = Game.at(scale)
+  below = game.press("b")
+  above = game.press(" ")
+  expect game.app.run.scale == scale
+  expect reading.taps_per_second(above, "Pace") < reading.taps_per_second(below, "Pace")
+  expect reading.taps_per_second(above, "Pace")
+    == reading.taps_per_second(below, "Space shifts up to scale {scale},")
+  expect game.press("b") == below
+}
+
+test "tapping a quarter faster than the header says escapes the tide, and a quarter slower doesn't" {
+  (effort, is_caught) = each((1.25, false), (0.75, true))
+  var game = Game.at(each(0..=9)), screen = game.screen()
+  for _ in 0..100 {
+    if screen.contains("The tide caught you") { break }
+    interval = 1000.0 / (effort * reading.taps_per_second(screen, "Pace"))
+    _ = game.press(reading.next_key(screen))
+    screen = game.wait(1ms * (interval.to_int() else panic("the pace is 0")))
+  }
+
+  expect screen.contains("The tide caught you") == is_caught and game.app.run.lives == 5
+}
+
+test "the pace turns red at three taps a second" {
+  var game = Game.at(each(0, 5))
+  for _ in 0..200 {
+    _ = game.hop()
+    taps = model.taps_per_second(game.app.run.scale, game.app.run.distance)
+    is_red = game.frame()
+      .runs()
+      .any(row => row.any(run => { run.text.contains("Pace") and run.style.color == :red }))
+
+    expect is_red == (taps >= 3.0)
+    if is_red { return }
+  }
+
+  panic("the pace never got there")
+}

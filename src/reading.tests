@@ -55,3 +55,9 @@ pub fn next_key(screen: Str) -> Text {
   hopped = parts.cut_text("›").0.words().count()
   letters[hopped..hopped + 1]
 }
+
+// Returns the number of taps a second in the line that has this text.
+pub fn taps_per_second(screen: Str, text: Str) -> F64 {
+  words = line_with(screen, text).cut_text(" taps a second").0.words().list()
+  words[words.size - 1].to_float() else panic("there's no pace")
+}
