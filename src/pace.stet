@@ -14,6 +14,10 @@ const golden_ratio = 1.618033988749895
 pub fn tiles_per_minute(distance: Size) -> Int {
   claim result >= starting_pace
 
+  // The pace is 70 + 8√distance + distance, rounded down.
+  spec root = result - 70 - distance
+  claim root >= 0 and root * root <= 8 * 8 * distance < (root + 1) * (root + 1)
+
   starting_pace + (64 * distance).isqrt() + distance
 }
 
@@ -21,10 +25,19 @@ pub fn tiles_per_minute(distance: Size) -> Int {
 pub fn time_to_cover(group: Group) -> Duration {
   claim if group.start <= group.end { result >= 0s }
 
+  // That's exact to the microsecond, rounded down. A Duration has a limit, so this leaves out
+  // groups of billions of tiles. The largest that a player can hop has 89.
+  spec pace = tiles_per_minute(group.start)
+  claim if 0 <= group.end - group.start <= 1_000_000_000 {
+    result.micros() * pace <= 60_000_000 * (group.end - group.start) < (result.micros() + 1) * pace
+  }
+
   1m * (group.end - group.start) / tiles_per_minute(group.start)
 }
 
 pub fn is_open(scale: Size, distance: Size) -> Bool {
+  claim result == (tiles_per_minute(distance) >= 50 * path.size_of(:long, scale))
+
   tiles_per_minute(distance) >= opening_rate * path.group_size(:long, scale)
 }
 
@@ -39,6 +52,17 @@ pub proof fn pace_always_rises(distance: Size, later: Size) {
   claim if tiles_per_minute(distance) returns pace and tiles_per_minute(later) returns later_pace {
     pace < later_pace
   }
+}
+
+// A scale that's open stays open, and so do all of those below it.
+pub proof fn scales_stay_open(scale: Size, distance: Size, lower: Size, later: Size) {
+  require lower <= scale, distance <= later
+
+  claim if is_open(scale, distance) returns true and is_open(lower, later) returns is_still_open {
+    is_still_open
+  }
+
+  path.sizes_grow(lower, scale)
 }
 
 expect tiles_per_minute(0) == 70 and tiles_per_minute(100) == 250

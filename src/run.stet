@@ -125,6 +125,12 @@ pub fn Run.hop(edit self, key: Tile) {
 }
 
 pub fn Run.can_shift_up(self) -> Bool {
+  // Nothing else refuses a shift up.
+  claim result
+    == (@status is :ready | :hopping
+      and @scale < 9
+      and pace.tiles_per_minute(@distance) >= 50 * path.size_of(:long, @scale + 1))
+
   @status is :ready | :hopping and @scale < top_scale and pace.is_open(@scale + 1, @distance)
 }
 

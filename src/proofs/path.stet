@@ -108,6 +108,14 @@ proof fn grown_size(rounds: Int) {
   }
 }
 
+pub proof fn sizes_grow(lower: Int, scale: Int) {
+  require 0 <= lower <= scale
+
+  claim size_of(:long, lower) <= size_of(:long, scale)
+
+  if lower < scale { sizes_grow(lower, scale - 1) }
+}
+
 proof fn place_has_position(scale: Int, position: Int) {
   require scale >= 0, position >= 0
   decreases max(position - scale, 0)
