@@ -49,10 +49,28 @@ pub type Run {
       is_boundary(old @scale, @distance) and is_boundary(@scale, @distance)
     }
   }
+  // Distance is never lost, and only ever counts at the scale where the player was.
+  claim every method {
+    @distance >= old @distance and every scale in 0..=top_scale {
+      @distance_by_scale[scale] - (old @distance_by_scale)[scale]
+        == if scale == old @scale { @distance - old @distance } else { 0 }
+    }
+  }
+  // The results of a run that's over are final.
+  claim every method {
+    if old @status is :over(_) { self == old self }
+  }
+  claim if @status is :dazed(left) { 0s < left <= 600ms }
+  claim @lives <= 5
   claim (@lives == 0) == (@status is :over(:out_of_lives))
   claim 0s <= @lead <= max_lead and (@lead == 0s) == (@status is :over(:caught))
 
-pub fn Run.new() -> Run { Run {} }
+pub fn Run.new() -> Run {
+  claim result.status is :ready and result.distance == 0 and result.scale == 0
+  claim result.lives == 5 and result.lead == 5s
+
+  Run {}
+}
 
 // Returns what the player has to hop next.
 pub fn Run.next_group(self) -> Group {
@@ -81,20 +99,21 @@ pub fn Run.hop(edit self, key: Tile) {
 
   // No key brings the tide closer.
   claim @lead >= old @lead
+  claim @lead
+    == if is_heard and key == next.tile {
+      min(old @lead + pace.time_to_cover(next), 5s)
+    } else {
+      old @lead
+    }
 
   // **The right key** takes the player over exactly one group, and costs no life.
   claim if is_heard and key == next.tile {
     @distance == next.end and @lives == old @lives and @status is :hopping
   }
 
-  // A shift never waits for more than one hop, and the hop counts at the scale where it began.
+  // A shift never waits for more than one hop.
   claim if is_heard and key == next.tile {
     @scale == old @scale + (if old @is_shift_waiting { 1 } else { 0 }) and not @is_shift_waiting
-  }
-
-  claim every scale in 0..=top_scale {
-    @distance_by_scale[scale] - (old @distance_by_scale)[scale]
-      == if scale == old @scale { @distance - old @distance } else { 0 }
   }
 
   // **A wrong key** never moves the player, and one stumble costs one life at most.
@@ -106,6 +125,10 @@ pub fn Run.hop(edit self, key: Tile) {
 
   claim @lives
     == old @lives - if key != next.tile and old @status is :ready | :hopping { 1 } else { 0 }
+
+  // A stumble dazes the player, so that the keys already on their way can't cost more lives.
+  claim if @lives < old @lives { @status is :over(:out_of_lives) or @status == :dazed(600ms) }
+  claim if @lives == old @lives and @distance == old @distance { @status == old @status }
 
   if @status is :dazed(_) | :over(_) { return }
   group = @next_group()
@@ -140,6 +163,7 @@ pub fn Run.shift_up(edit self) {
   spec is_shared = is_boundary(old @scale + 1, old @distance)
 
   claim @distance == old @distance and @lives == old @lives
+  claim @lead == old @lead and @status == old @status
   claim @scale == old @scale + if is_allowed and is_shared { 1 } else { 0 }
   claim @is_shift_waiting == if is_allowed { not is_shared } else { old @is_shift_waiting }
 
@@ -152,6 +176,7 @@ pub fn Run.shift_down(edit self) {
   spec is_allowed = old @status is :ready | :hopping
 
   claim @distance == old @distance and @lives == old @lives
+  claim @lead == old @lead and @status == old @status
   claim @scale
     == if is_allowed and not old @is_shift_waiting { max(old @scale - 1, 0) } else { old @scale }
   claim @is_shift_waiting == (old @is_shift_waiting and not is_allowed)
@@ -168,6 +193,14 @@ pub fn Run.pass_time(edit self, time: Duration) {
   claim @scale == old @scale and @is_shift_waiting == old @is_shift_waiting
   claim @lead == if old @status is :hopping { max(old @lead - time, 0s) } else { old @lead }
 
+  // Only the tide ends a run here, and a daze wears off when its time is up.
+  claim match old @status {
+    :hopping => @status is :hopping | :over(:caught)
+    :dazed(left) if time < left => @status is :dazed(rest) and rest == left - time
+    :dazed(_) => @status is :stumbled
+    else => @status == old @status
+  }
+
   match @status {
     :hopping if time < @lead => @lead -= time
     :hopping => (@lead, @status) = (0s, :over(:caught))
@@ -178,6 +211,7 @@ pub fn Run.pass_time(edit self, time: Duration) {
 
 pub fn Run.give_up(edit self) {
   claim @status is :over(_) and @distance == old @distance and @scale == old @scale
+  claim if old @status is not :over(_) { @status is :over(:gave_up) }
 
   if @status is not :over(_) { @status = :over(:gave_up) }
 }
