@@ -14,15 +14,41 @@ pub type App {
   // The longest of the runs before this one, since the program started.
   pub readonly earlier_best: Size? = none,
 }
+  // The results are never paused.
+  claim if @is_paused { @run.status is not :over(_) }
+  // **A pause** freezes the run, whatever is pressed and however long it lasts.
+  claim every method {
+    if old @is_paused and @is_paused { @run == old @run }
+  }
+  // The best run is never forgotten.
+  claim every method { (@earlier_best else 0) >= (old @earlier_best else 0) }
 
 pub fn App.new() -> App { App {} }
 
 pub fn App.advance_to(edit self, now: Duration) {
+  claim @now == now and @is_paused == old @is_paused
+  claim @run.distance == old @run.distance and @run.lives == old @run.lives
+
+  // The tide gains just the time since the last event, so none of a pause is charged afterward.
+  claim if not @is_paused and old @run.status is :hopping {
+    @run.lead == max(old @run.lead - (now - old @now), 0s)
+  }
+
   if not @is_paused { @run.pass_time(now - @now) }
   @now = now
 }
 
 pub fn App.hop(edit self, key: Tile) {
+  spec next = (old @run).next_group()
+
+  claim @is_paused == old @is_paused
+
+  // Outside a pause, the run gets the key that was pressed, and gets it once.
+  claim if not @is_paused and old @run.status is :ready | :hopping {
+    @run.distance == (if key == next.tile { next.end } else { next.start })
+      and @run.lives == old @run.lives - if key == next.tile { 0 } else { 1 }
+  }
+
   if @is_paused { return }
   before = @run.distance
   @run.hop(key)
@@ -30,10 +56,14 @@ pub fn App.hop(edit self, key: Tile) {
 }
 
 pub fn App.shift_up(edit self) {
+  claim @is_paused == old @is_paused and @run.distance == old @run.distance
+
   if not @is_paused { @run.shift_up() }
 }
 
 pub fn App.shift_down(edit self) {
+  claim @is_paused == old @is_paused and @run.distance == old @run.distance
+
   if not @is_paused { @run.shift_down() }
 }
 
@@ -42,10 +72,21 @@ pub fn App.give_up(edit self) {
   @is_paused = false
 }
 
-pub fn App.pause(edit self) { @is_paused = @run.status is not :over(_) }
+pub fn App.pause(edit self) {
+  claim @run == old @run and (@is_paused or @run.status is :over(_))
+
+  @is_paused = @run.status is not :over(_)
+}
 
 // Ends a pause, or begins a new run if this one is over.
 pub fn App.carry_on(edit self) {
+  claim not @is_paused
+  claim if old @run.status is :over(_) {
+    @run == Run.new() and @earlier_best == max(old @earlier_best else 0, old @run.distance)
+  } else {
+    @run == old @run and @earlier_best == old @earlier_best
+  }
+
   @is_paused = false
   if @run.status is not :over(_) { return }
   @earlier_best = max(@earlier_best else 0, @run.distance)
