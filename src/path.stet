@@ -48,6 +48,13 @@ pub spec fn is_boundary(scale: Int, position: Int) -> Bool {
   place_of(scale, position).start == position
 }
 
+// Where a player at this scale lands after this many hops.
+pub spec fn after_hops(scale: Int, start: Int, hops: Int) -> Int {
+  if hops <= 0 { return start }
+  place = place_of(scale, after_hops(scale, start, hops - 1))
+  place.start + size_of(place.tile, scale)
+}
+
 // Returns true if a group at this scale starts at this position.
 pub fn starts_group(scale: Size, position: Size) -> Bool {
   claim result == is_boundary(scale, position)
@@ -105,10 +112,26 @@ pub fn group_at(scale: Size, position: Size) -> Group {
   Group { tile, start, end: start + if tile is :long { long } else { short } }
 }
 
+// True if this is the group that a player comes to after this many hops.
+pub spec fn is_hop(group: Group, scale: Int, start: Int, hops: Int) -> Bool {
+  place = place_of(scale, after_hops(scale, start, hops))
+  group.tile == place.tile and group.start == place.start
+}
+
 // Returns the groups that start from `start`, which is a boundary, up to but not including `end`.
 pub fn groups_between(scale: Size, start: Size, end: Size) -> List<Group> {
+  claim after_hops(scale, start, result.size) >= end
+  claim every hops, group in result {
+    is_hop(group, scale, start, hops) and after_hops(scale, start, hops) < end
+  }
+
   var groups = List<Group>(), position = start
   while position < end {
+    invariant position == after_hops(scale, start, groups.size)
+    invariant every hops, group in groups {
+      is_hop(group, scale, start, hops) and after_hops(scale, start, hops) < end
+    }
+
     group = group_at(scale, position)
     groups.push(group)
     position = group.end

@@ -2,7 +2,9 @@
 //
 // The player's own scale fades into fog ahead. A larger scale, the guide, always shows the group
 // that the player is in, so the next key can be worked out by replacing that group's letter.
-import ./path { Tile }
+part proofs/sight
+
+import ./path { Tile, after_hops }
 import ./run { Run, Scale, top_scale }
 
 // `tiles_ahead` counts the groups that show at the player's own scale, and the guide is
@@ -32,11 +34,21 @@ claim every scale in 0..top_scale { hides_more(sight_at(scale + 1), sight_at(sca
 
 pub fn guide_scale(run: Run) -> Size { run.scale + sight_at(run.scale).guide_height }
 
-// Returns the position where the fog begins. A stumble shows the tile that was missed.
+// How many tiles the player may see ahead. A stumble shows the one that was missed.
+pub spec fn tiles_in_view(run: Run) -> Int {
+  tiles = sight_at(run.scale).tiles_ahead
+  if tiles == 0 and run.status is :dazed(_) | :stumbled { 1 } else { tiles }
+}
+
+// Returns the position where the fog begins.
 fn horizon(run: Run) -> Size {
+  claim result == after_hops(run.scale, run.distance, tiles_in_view(run))
+
   least = if run.status is :dazed(_) | :stumbled { 1 } else { 0 }
   var position = run.distance
-  for _ in 0..max(sight_at(run.scale).tiles_ahead, least) {
+  for hops in 0..max(sight_at(run.scale).tiles_ahead, least) {
+    invariant position == after_hops(run.scale, run.distance, hops)
+
     position = path.group_at(run.scale, position).end
   }
 
@@ -87,12 +99,32 @@ pub fn row(run: Run, scale: Size, columns_behind: Size) -> List<Piece> {
 pub data GuideGroup { tile: Tile, parts: List<Tile?>, hopped: Size }
 
 pub fn guide_group(run: Run) -> GuideGroup {
+  spec height = sight_at(run.scale).guide_height
+  spec keys = path.grown(result.tile, height)
+  spec guide = path.place_of(run.scale + height, run.distance)
+
+  claim result.tile == guide.tile
+  claim after_hops(run.scale, guide.start, result.hopped) == run.distance
+
+  // **No guessing.** Replace the guide's letter, skip the tiles that were hopped, and the next is
+  // the right key.
+  claim result.hopped < keys.size
+    and keys[result.hopped] == path.place_of(run.scale, run.distance).tile
+
+  // Every letter before the fog is the one that the rule gives, and none beyond it is given away.
+  claim result.parts.size == keys.size
+  claim every index, key in keys {
+    result.parts[index] == if index < result.hopped + tiles_in_view(run) { some(key) } else { none }
+  }
+
   group = path.group_at(guide_scale(run), run.distance)
   parts = path.groups_between(run.scale, group.start, group.end)
+  hopped = path.groups_between(run.scale, group.start, run.distance).size
   fog = horizon(run)
+  proof guide_lines_up(run, parts, hopped)
   GuideGroup {
     tile: group.tile,
     parts: parts.map(part => if part.start < fog { some(part.tile) } else { none }),
-    hopped: parts.count(part => part.start < run.distance),
+    hopped,
   }
 }

@@ -166,3 +166,85 @@ pub proof fn place_is_on_path(scale: Int, position: Int, rounds: Int) {
     grown_splits(scale)
   }
 }
+
+// **The same rule at every scale.** The keys that cross a group from `height` scales below it are
+// the ones that its letter turns into after that many rounds.
+pub proof fn group_spells_its_keys(scale: Int, height: Int, start: Int) {
+  require scale >= 0, height >= 0, start >= 0, is_boundary(scale + height, start)
+  decreases height
+
+  spec tile = place_of(scale + height, start).tile
+  spec keys = grown(tile, height)
+  claim is_boundary(scale, start)
+  claim after_hops(scale, start, keys.size) == start + size_of(tile, scale + height)
+  claim every hops, key in keys { place_of(scale, after_hops(scale, start, hops)).tile == key }
+
+  if height > 0 {
+    spec below = scale + height - 1
+    spec middle = start + size_of(:long, below)
+    spec first = grown(:long, height - 1)
+    grown_splits(height - 1)
+    prove place_of(below, start) == Place { tile: :long, start }
+    group_spells_its_keys(scale, height - 1, start)
+    if tile is :long {
+      same_place_throughout(scale + height, start, middle)
+      prove place_of(below, middle) == Place { tile: :short, start: middle }
+      group_spells_its_keys(scale, height - 1, middle)
+      hops_add_up(scale, start, first.size, keys.size)
+      prove every hops in first.size..keys.size {
+        place_of(scale, after_hops(scale, start, hops)).tile == keys[hops]
+      } by {
+        hops_add_up(scale, start, first.size, hops)
+      }
+    }
+  }
+}
+
+pub proof fn hops_add_up(scale: Int, start: Int, first: Int, total: Int) {
+  require 0 <= first <= total
+  decreases total
+
+  claim after_hops(scale, start, total)
+    == after_hops(scale, after_hops(scale, start, first), total - first)
+
+  if first < total { hops_add_up(scale, start, first, total - 1) }
+}
+
+pub proof fn hops_go_forward(scale: Int, start: Int, fewer: Int, more: Int) {
+  require scale >= 0, start >= 0, is_boundary(scale, start), 0 <= fewer <= more
+  decreases more
+
+  spec end = after_hops(scale, start, more)
+  claim end >= start and is_boundary(scale, end)
+  claim after_hops(scale, start, fewer) + more - fewer <= end
+
+  if more > 0 {
+    hops_go_forward(scale, start, min(fewer, more - 1), more - 1)
+    end_is_boundary(scale, after_hops(scale, start, more - 1))
+  }
+}
+
+// The first hop that reaches a boundary lands exactly on it.
+pub proof fn no_boundary_is_skipped(scale: Int, start: Int, hops: Int, position: Int) {
+  require scale >= 0, 0 <= start <= position, hops >= 0
+  require is_boundary(scale, start), is_boundary(scale, position)
+  require position <= after_hops(scale, start, hops)
+  require hops == 0 or after_hops(scale, start, hops - 1) < position
+
+  claim after_hops(scale, start, hops) == position
+
+  if position < after_hops(scale, start, hops) {
+    hops_go_forward(scale, start, 0, hops - 1)
+    same_place_throughout(scale, after_hops(scale, start, hops - 1), position)
+  }
+}
+
+pub proof fn group_starts_on_boundary(scale: Int, position: Int) {
+  require scale >= 0, position >= 0
+
+  spec place = place_of(scale, position)
+  claim place.start >= 0 and place_of(scale, place.start) == place
+
+  place_has_position(scale, position)
+  same_place_throughout(scale, position, place.start)
+}
