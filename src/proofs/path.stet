@@ -39,6 +39,25 @@ pub proof fn hop_lands_on_boundary(scale: Int, position: Int) {
   end_is_boundary(scale, position)
 }
 
+// **Fewer taps.** Wherever two taps begin, they go as far as three or four do at the scale below.
+pub proof fn shifting_up_saves_taps(scale: Size, position: Size) {
+  require is_boundary(scale + 1, position)
+
+  spec end = after_hops(scale + 1, position, 2)
+  claim end == after_hops(scale, position, 3) or end == after_hops(scale, position, 4)
+
+  // Each group has one part or two, and a short group is always followed by a long one.
+  spec middle = after_hops(scale + 1, position, 1)
+  spec first = grown(place_of(scale + 1, position).tile, 1).size
+  spec second = grown(place_of(scale + 1, middle).tile, 1).size
+  hop_lands_on_boundary(scale + 1, position)
+  hop_lands_on_boundary(scale + 1, middle)
+  grown_splits(0)
+  group_spells_its_keys(scale, 1, position)
+  group_spells_its_keys(scale, 1, middle)
+  hops_add_up(scale, position, first, first + second)
+}
+
 pub spec data Spot { rounds: Int, position: Int }
 
 pub spec fn breaks_period(spot: Spot, from: Int, period: Int) -> Bool {
