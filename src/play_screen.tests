@@ -3,7 +3,7 @@ import extra/term_ui as ui
 import ./game { Game }
 import ./model
 import ./run { Scale }
-import ./reading { letters_ahead, letters_from_highlight, line_with }
+import ./reading { Span, letters_ahead, letters_from_highlight, line_with, spans }
 
 // How many tiles show ahead at each scale.
 const tiles_shown = [6, 4, 3, 2, 1, 0, 0, 0, 0, 0]
@@ -151,4 +151,68 @@ test "the pace turns red at three taps a second" {
   }
 
   panic("the pace never got there")
+}
+
+// Returns the line of the scene that's labeled with this scale, with the tide and the path behind
+// the player blanked out.
+fn row_ahead(screen: Str, scale: Int) -> Text {
+  line = screen.lines().first_where(line => line.starts_with("scale {scale} ")) else return ""
+  boundary = reading.boundary(screen)
+  " ".repeat(boundary) + reading.from_column(line, boundary)
+}
+
+// Expects the groups in `lower` to fill each one in `upper` exactly, with the letters of the rule.
+fn expect_cover(upper: [Span], lower: [Span]) {
+  for group in upper {
+    parts = lower.filter(part => group.left <= part.left < group.right)
+    expect parts.map(part => part.letter).join("") == model.replace_letters(group.letter, 1)
+    expect parts[0].left == group.left and parts[parts.size - 1].right == group.right
+    for index in 1..parts.size { expect parts[index - 1].right == parts[index].left }
+  }
+}
+
+test "on the screen, each group covers just the ones beneath it, and none shows past the fog" {
+  scale: Scale = each(1..=9)
+  var game = Game.at(scale, (each(64, 78), 19))
+  for _ in 0..hops_to_see_everything {
+    screen = game.hop()
+    tiles = spans(row_ahead(screen, scale), '│', '│')
+    beneath = spans(row_ahead(screen, scale - 1), '╰', '╯')
+    bars = spans(row_ahead(screen, scale - 2), '━', '╸')
+      .map(bar => Span { ..bar, letter: if bar.right - bar.left == 3 { "L" } else { "S" } })
+    ahead = model.letters_from(scale, game.app.run.distance, tiles_shown[scale])
+    expect tiles.size == ahead.size and beneath.size == model.replace_letters(ahead, 1).size
+    expect_cover(tiles, beneath)
+    if scale >= 2 {
+      expect bars.size == model.replace_letters(ahead, 2).size
+      expect_cover(beneath, bars)
+    }
+  }
+}
+
+test "the top row shows the group that the player is in, and stops with the one at the fog" {
+  scale: Scale = each(0..=9)
+  height = guide_heights[scale]
+  var game = Game.at(scale, (each(64, 78), 19))
+  for _ in 0..hops_to_see_everything {
+    screen = game.hop()
+    top = screen.lines()[3]
+    expect top.starts_with("scale {scale + height} ")
+
+    // The groups from the player's own on have to spell the tiles in view, and no whole group more.
+    standing = model.standing(scale, height, game.app.run.distance)
+    guide = reading.guide_letters(top, reading.boundary(screen))
+    needed = standing.hopped + max(tiles_shown[scale], 1)
+    expect guide.starts_with(standing.letter)
+    expect model.replace_letters(guide[..guide.size - 1], height).size < needed
+    expect model.replace_letters(guide, height)[standing.hopped..needed]
+      == model.letters_from(scale, game.app.run.distance, needed - standing.hopped)
+
+    if height == 1 {
+      tiles = spans(row_ahead(screen, scale), '│', '│')
+      fog = tiles.last()?.right else 0
+      whole = spans(row_ahead(screen, scale + 1), '╭', '╮').filter(group => group.right <= fog)
+      expect_cover(whole, tiles)
+    }
+  }
 }

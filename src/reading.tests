@@ -10,11 +10,24 @@ fn letters_in(text: Str) -> Text {
   text.char_list().filter(glyph => glyph is 'L' | 'S').map(glyph => "{glyph}").join("")
 }
 
-// Returns the letters on the tiles to the right of the player, who has to be on the ground.
+pub fn from_column(line: Str, column: Int) -> Text {
+  line.char_list().last_items(max(line.char_count() - column, 0)).map(glyph => "{glyph}").join("")
+}
+
+// Returns the column where the next tile begins. The player has to be on the ground.
+pub fn boundary(screen: Str) -> Int {
+  3 + (line_with(screen, "Λ").char_list().find('Λ') else panic("there's no player"))
+}
+
+// Returns the letters on the tiles ahead of the player.
 pub fn letters_ahead(screen: Str) -> Text {
-  player = line_with(screen, "Λ").char_list().find('Λ') else panic("there's no player")
-  tiles = line_with(screen, "│").char_list()
-  letters_in(tiles[player + 1..].map(glyph => "{glyph}").join(""))
+  letters_in(from_column(line_with(screen, "│"), boundary(screen)))
+}
+
+// Returns the letters of the top row, from the group that's over this column.
+pub fn guide_letters(top_row: Str, column: Int) -> Text {
+  start = top_row.char_list()[..column + 1].find_last_where(glyph => glyph == '╭') else 0
+  letters_in(from_column(top_row, start))
 }
 
 // Returns the letters on the tile that's highlighted, and on those after it.
@@ -60,4 +73,24 @@ pub fn next_key(screen: Str) -> Text {
 pub fn taps_per_second(screen: Str, text: Str) -> F64 {
   words = line_with(screen, text).cut_text(" taps a second").0.words().list()
   words[words.size - 1].to_float() else panic("there's no pace")
+}
+
+// A group that's drawn whole, with the columns of its left edge and just past its right.
+pub data Span { letter: Text, left: Int, right: Int }
+
+// Returns the groups in a line that have both of these edges in view.
+pub fn spans(line: Str, left_edge: Char, right_edge: Char) -> List<Span> {
+  var found = List<Span>(), start: Int? = none, inside = ""
+  for column, glyph in line.char_list() {
+    if start is some(left) and glyph == right_edge {
+      found.push(Span { letter: letters_in(inside), left, right: column + 1 })
+      start = none
+    } else if start is none and glyph == left_edge {
+      (start, inside) = (column, "")
+    } else {
+      inside.push_char(glyph)
+    }
+  }
+
+  found
 }
