@@ -55,10 +55,16 @@ pub fn standing(scale: Int, height: Int, distance: Int) -> Standing {
   }
 }
 
-// The pace in NOTES.md, over the average size of the first 2,584 groups of this scale.
+// The pace, as NOTES.md gives it.
+pub fn tiles_per_minute(distance: Int) -> Int {
+  var root = 0
+  while (root + 1) * (root + 1) <= 8 * 8 * distance { root += 1 }
+  70 + root + distance
+}
+
+// The pace, over the average size of the first 2,584 groups of this scale.
 pub fn taps_per_second(scale: Int, distance: Int) -> F64 {
-  tiles_per_minute = 70.0 + (8.0 * F64(distance).sqrt()).floor() + F64(distance)
   letters = path_letters()
   tiles = ["L", "S"].sum(letter => letters.count(letter) * replace_letters(letter, scale).size)
-  tiles_per_minute / 60.0 / (F64(tiles) / F64(letters.size))
+  F64(tiles_per_minute(distance)) / 60.0 / (F64(tiles) / F64(letters.size))
 }

@@ -216,3 +216,54 @@ test "the top row shows the group that the player is in, and stops with the one 
     }
   }
 }
+
+test "the list of scales marks the player's, and those that the pace has opened" {
+  var game = Game.at(each(0..=9), (64, 19))
+  for _ in 0..hops_to_see_everything {
+    screen = game.hop()
+    run = game.app.run
+    marks = List.filled_by(10, scale => {
+      if scale == run.scale { return "[{scale}]" }
+      is_open = model.tiles_per_minute(run.distance) >= 50 * model.replace_letters("L", scale).size
+      if is_open { " {scale} " } else { " · " }
+    })
+
+    expect screen.contains("Scales {marks.join("")}")
+  }
+}
+
+type Step = right_keys(u8) | wrong_key | up | down | pause | wait(u8) | resize(u8, u8)
+type Steps = List<Step> where it.size <= 40
+
+test "from any scale, shifts, stumbles, pauses and resizes leave a screen that's true to the path" (
+  start: Scale,
+  steps: Steps,
+) {
+  var game = Game.at(start)
+  for step in steps {
+    match step {
+      :right_keys(count) => for _ in 0..Int(count) % 8 { _ = game.hop() }
+      :wrong_key => _ = game.press(if game.app.run.next_group().tile is :long { "s" } else { "l" })
+      :up => _ = game.press(" ")
+      :down => _ = game.press("b")
+      :pause => _ = game.press("p")
+      :wait(time) => _ = game.wait(4ms * Int(time))
+      :resize(columns, rows) => game.session.resize((64 + Int(columns), 19 + Int(rows) / 4))
+    }
+
+    screen = game.wait(130ms)
+    run = game.app.run
+    if run.status is :over(_) { return }
+    if game.app.is_paused { continue }
+    shown = max(tiles_shown[run.scale], if run.status is :dazed(_) | :stumbled { 1 } else { 0 })
+    expect line_with(screen, "from scale").trim() == group_line(run.scale, run.distance, shown)
+    expect reading.next_key(screen) == model.letters_from(run.scale, run.distance, 1)
+    expect screen.contains("Lives {"♥".repeat(run.lives)}{"·".repeat(5 - run.lives)}\n")
+    if shown > 0 {
+      expect letters_from_highlight(game.frame())
+        == model.letters_from(run.scale, run.distance, shown)
+    } else {
+      expect letters_ahead(screen) == "" and line_with(screen, "│").contains("░ ? ░")
+    }
+  }
+}

@@ -6,6 +6,20 @@ test "L and S hop, with or without Caps Lock" {
   expect game.press("lsLLS").contains("Distance 5")
 }
 
+test "B, P and Q work with Caps Lock too" {
+  var game = Game.at(2)
+  expect game.press("B").contains(" 0 [1] 2 ")
+  expect game.press("P").contains("Paused")
+  expect game.press("Q").contains("You stopped at scale 1.")
+}
+
+test "other keys do nothing, and nor does a hop with Ctrl or Alt" {
+  var game = Game.at(2)
+  before = game.screen()
+  expect game.press(each("x", "k", "1", "\t", "\x1b[C", "\x1b[D", "\x13", "\x1bl", "\x1bs"))
+    == before
+}
+
 test "a daze wears off as time passes" {
   var game = Game.new()
   expect game.press("sl").contains("Distance 0")
