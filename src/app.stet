@@ -58,6 +58,15 @@ pub fn App.hop(edit self, key: Tile) {
 pub fn App.shift_up(edit self) {
   claim @is_paused == old @is_paused and @run.distance == old @run.distance
 
+  // One key is one shift, even where the next scale is open too.
+  claim @run.scale + (if @run.is_shift_waiting { 1 } else { 0 })
+    == old @run.scale
+      + if old @run.is_shift_waiting or (not @is_paused and (old @run).can_shift_up()) {
+        1
+      } else {
+        0
+      }
+
   if not @is_paused { @run.shift_up() }
 }
 

@@ -62,6 +62,10 @@ pub fn tiles_per_minute(distance: Int) -> Int {
   70 + root + distance
 }
 
+pub fn is_open(scale: Int, distance: Int) -> Bool {
+  tiles_per_minute(distance) >= 50 * replace_letters("L", scale).size
+}
+
 // The pace, over the average size of the first 2,584 groups of this scale.
 pub fn taps_per_second(scale: Int, distance: Int) -> F64 {
   letters = path_letters()

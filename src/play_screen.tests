@@ -22,6 +22,7 @@ test "less shows ahead at each scale, in every width of terminal" {
     screen = game.hop()
     expect letters_ahead(screen)
       == model.letters_from(scale, game.app.run.distance, tiles_shown[scale])
+    expect line_with(screen, "│").contains("?") == (tiles_shown[scale] == 0)
   }
 }
 
@@ -70,13 +71,16 @@ test "a stumble shows the right letter on the path and in the group, and no furt
   for _ in 0..each(0..5) { _ = game.hop() }
   distance = game.app.run.distance
   right = model.letters_from(scale, distance, 1)
-  _ = game.press(if right == "L" { "s" } else { "l" })
-  screen = game.wait(1s)
+  name = if right == "L" { "long" } else { "short" }
   shown = max(tiles_shown[scale], 1)
+  dazed = game.press(if right == "L" { "s" } else { "l" })
+  expect dazed.contains("You stumbled! That tile is {name}.")
+  expect letters_from_highlight(game.frame()) == model.letters_from(scale, distance, shown)
+  screen = game.wait(1s)
+  expect dazed.contains("_o_") and screen.contains("_o_")
   expect letters_from_highlight(game.frame()) == model.letters_from(scale, distance, shown)
   expect line_with(screen, "from scale") == group_line(scale, distance, shown)
-  expect screen.contains("That tile is {if right == "L" { "long" } else { "short" }}.")
-  expect screen.contains("Press {right} to go on.")
+  expect screen.contains("That tile is {name}. Press {right} to go on.")
 }
 
 test "only the next key is highlighted, on the path and in the group" {
@@ -224,12 +228,34 @@ test "the list of scales marks the player's, and those that the pace has opened"
     run = game.app.run
     marks = List.filled_by(10, scale => {
       if scale == run.scale { return "[{scale}]" }
-      is_open = model.tiles_per_minute(run.distance) >= 50 * model.replace_letters("L", scale).size
-      if is_open { " {scale} " } else { " · " }
+      if model.is_open(scale, run.distance) { " {scale} " } else { " · " }
     })
 
     expect screen.contains("Scales {marks.join("")}")
+    expect screen.contains("Distance {run.distance.with_commas()} ")
   }
+}
+
+test "the advice says what Space will do, at every scale" {
+  scale: Scale = each(0..9)
+  var game = Game.at(scale, (64, 19)), screen = game.hop()
+  while not model.is_open(scale + 1, game.app.run.distance) {
+    expect screen.contains("Scale {scale + 1} opens at a faster pace.")
+    expect game.press(" ") == screen
+    screen = game.hop()
+  }
+
+  // Only a short tile begins inside a group of the next scale.
+  tile = each("L", "S")
+  while reading.next_key(screen) != tile { screen = game.hop() }
+  expect screen.contains("Space shifts up to scale {scale + 1}, at ")
+  screen = game.press(" ")
+  if tile == "S" {
+    expect screen.contains("Shifting up at the end of this group.") and screen.contains("[{scale}]")
+    screen = game.hop()
+  }
+
+  expect screen.contains("[{scale + 1}]")
 }
 
 type Step = right_keys(u8) | wrong_key | up | down | pause | wait(u8) | resize(u8, u8)

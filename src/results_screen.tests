@@ -29,5 +29,21 @@ test "after a run up through every scale and back, each row has the tiles hopped
     expect lines[4 + scale].contains("▆")
   }
 
+  // The longest bar stands out, and isn't cut off along with the next.
+  longest = hopped.find_max_by(tiles => tiles) else panic("there are no scales")
+  expect lines.count(line => line.char_count() >= lines[4 + longest].char_count()) == 1
   expect lines[15].trim().starts_with("Total") and numbers_in(lines[15]) == [hopped.sum()]
+}
+
+test "the last stumble says which tile it was, whichever that is" {
+  (keys, name) = each(("ss", "long"), ("sll", "short"))
+  var game = Game.new()
+  for stumble in ["sl", "ls", "sl", "sl"] {
+    _ = game.press(stumble[..1])
+    _ = game.wait(1s)
+    _ = game.press(stumble[1..])
+  }
+
+  // The path goes on S L S, so the last of these keys is wrong.
+  expect game.press(keys).contains("That tile was {name}, and that was your last life.")
 }

@@ -54,3 +54,24 @@ test "in the narrowest terminal the player stands further left, and the tide sti
   run.pass_time(4900ms)
   expect draw(64, run, none, 0s).text().lines()[3] == "         ~≈≈~≈≈~≈≈/Λ\\"
 }
+
+test "the tide's gap shrinks with every second, and is the same at every scale" {
+  columns = each(64, 78)
+  var low = run_at(0, 1), high = run_at(each(1, 9), 1), earlier_waves = 0
+  for _ in 0..5 {
+    line = "{draw(columns, low, none, 0s).text().lines()[3]}"
+    waves = line.count("~") + line.count("≈")
+    expect waves > earlier_waves and draw(columns, high, none, 0s).text().lines()[3] == line
+    earlier_waves = waves
+    low.pass_time(1s)
+    high.pass_time(1s)
+  }
+}
+
+test "every row slides together, so that they line up during a hop too" {
+  run = run_at(2, 4)
+  (sliding, resting) = (picture(run, Hop { tile: :short, at: 0s }), picture(run))
+  for line in [0, 4, 5, 6, 7, 8] {
+    expect sliding[line].char_list()[25..55] == resting[line].char_list()[20..50]
+  }
+}

@@ -97,6 +97,18 @@ test "keys that were meant for the path don't dismiss the results" {
   expect game.session.has_quit()
 }
 
+test "Q shows the results once a run has begun, even during a stumble or a pause" {
+  var game = Game.new()
+  _ = game.press("l" + each("", "l") + each("", "p"))
+  _ = game.wait(each(0s, 1s))
+  expect game.press("q").contains("You stopped at scale 0.") and not game.session.has_quit()
+}
+
+test "a new run begins just as the first did" {
+  var fresh = Game.new(), game = Game.new()
+  expect game.press("lsllslsl llq\r") == fresh.screen()
+}
+
 test "Enter starts again only after a run, and the best run is remembered" {
   var game = Game.new()
   expect game.press("lsl\r").contains("Distance 3")
