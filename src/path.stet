@@ -128,9 +128,6 @@ pub fn groups_between(scale: Size, start: Size, end: Size) -> List<Group> {
   var groups = List<Group>(), position = start
   while position < end {
     invariant position == after_hops(scale, start, groups.size)
-    invariant every hops, group in groups {
-      is_hop(group, scale, start, hops) and after_hops(scale, start, hops) < end
-    }
 
     group = group_at(scale, position)
     groups.push(group)

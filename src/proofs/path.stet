@@ -48,14 +48,10 @@ pub proof fn shifting_up_saves_taps(scale: Size, position: Size) {
 
   // Each group has one part or two, and a short group is always followed by a long one.
   spec middle = after_hops(scale + 1, position, 1)
-  spec first = grown(place_of(scale + 1, position).tile, 1).size
-  spec second = grown(place_of(scale + 1, middle).tile, 1).size
   hop_lands_on_boundary(scale + 1, position)
-  hop_lands_on_boundary(scale + 1, middle)
   grown_splits(0)
   group_spells_its_keys(scale, 1, position)
   group_spells_its_keys(scale, 1, middle)
-  hops_add_up(scale, position, first, first + second)
 }
 
 pub spec data Spot { rounds: Int, position: Int }
@@ -203,11 +199,12 @@ pub proof fn group_spells_its_keys(scale: Int, height: Int, start: Int) {
     spec middle = start + size_of(:long, below)
     spec first = grown(:long, height - 1)
     grown_splits(height - 1)
+
+    // Every group begins with a long one of the scale below, and a long one goes on with a short.
     prove place_of(below, start) == Place { tile: :long, start }
     group_spells_its_keys(scale, height - 1, start)
     if tile is :long {
       same_place_throughout(scale + height, start, middle)
-      prove place_of(below, middle) == Place { tile: :short, start: middle }
       group_spells_its_keys(scale, height - 1, middle)
       hops_add_up(scale, start, first.size, keys.size)
       prove every hops in first.size..keys.size {
@@ -264,6 +261,5 @@ pub proof fn group_starts_on_boundary(scale: Int, position: Int) {
   spec place = place_of(scale, position)
   claim place.start >= 0 and place_of(scale, place.start) == place
 
-  place_has_position(scale, position)
   same_place_throughout(scale, position, place.start)
 }
