@@ -7,7 +7,8 @@ fn numbers_in(line: Str) -> List<Int> {
 }
 
 test "after a run up through every scale and back, each row has the tiles hopped at that scale" {
-  var game = Game.new((each(64, 80), 19)), hopped = List.filled(10, 0), screen = game.screen()
+  (columns, longest_bar) = each((64, 46), (80, 60))
+  var game = Game.new((columns, 19)), hopped = List.filled(10, 0), screen = game.screen()
 
   // The scale and the key are read from the screen, and the size of each hop comes from the model.
   for turn in 0..300 {
@@ -24,14 +25,12 @@ test "after a run up through every scale and back, each row has the tiles hopped
   }
 
   lines = game.press("q").lines().map(line => "{line}")
+  most = hopped.max() else panic("there are no scales")
   for scale, tiles in hopped {
     expect tiles > 0 and numbers_in(lines[4 + scale]) == [scale, tiles]
-    expect lines[4 + scale].contains("▆")
+    expect lines[4 + scale].count("▆") == (longest_bar * tiles).ceil_div(most)
   }
 
-  // The longest bar stands out, and isn't cut off along with the next.
-  longest = hopped.find_max_by(tiles => tiles) else panic("there are no scales")
-  expect lines.count(line => line.char_count() >= lines[4 + longest].char_count()) == 1
   expect lines[15].trim().starts_with("Total") and numbers_in(lines[15]) == [hopped.sum()]
 }
 
