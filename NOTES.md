@@ -7,6 +7,8 @@
   rising at the last one, so that every run ends.
 - **How much may be hidden?** The spec says that the key is never random, which is taken to mean that
   the player never has to guess either. So one row of groups always stays in view.
+- **What does "hiding more" count?** It's taken to count taps. Four groups at scale 1 cover as much
+  ground as six tiles or more at scale 0, but they show fewer of the keys to come.
 
 ## Rules that must always hold
 1. The right key always follows from the replacement rule. It's never random, and the order never
@@ -16,8 +18,8 @@
    It never moves me.
 4. The right key takes me over exactly one tile and never costs a life. A wrong key never moves me.
 5. My distances at each scale add up to the distance that I really went.
-6. Each shift up slows the tapping and hides more, but the screen always shows enough to work out
-   the next key.
+6. Each shift up slows the tapping and hides more, in a terminal of any size that the game accepts.
+   But the screen always shows enough to work out the next key.
 
 ## Other rules
 - Distance counts the tiles of scale 0, and a long and a short each count as one.
@@ -32,4 +34,5 @@
   scale is ignored, and so is a second shift up while one is waiting.
 - Ctrl-Z pauses the run, and so does a terminal that's too small. A pause hides the path.
 - A terminal of fewer than 74 columns shows less of the path behind the player, and never less ahead.
+  Just after a hop, the furthest tile may still be sliding in from the edge.
 - The results compare a run with the best one since the program started.

@@ -35,20 +35,47 @@ and one at scale 4. From scale 5 you see none, and work them out from the group 
 takes one replacement at scale 5, and five at scale 9.
 
 ## What's proved
+Of the path:
 - Every group, at every scale, covers exactly the tiles that its own letter turns into by the
   replacement rule. Groups have no gaps or overlaps.
 - The path never settles into a loop, of any length or from any point.
-- The right key is the one that the rule gives. Unless the run is over or you've only just stumbled,
-  it takes you over exactly one group and costs no life. A wrong key never moves you.
-- The scale changes only at a boundary that both scales share, and shifting never moves you. A shift
-  that's accepted waits for one hop at most, and only if there's no shared boundary where you stand.
-- Each hop counts at the scale where it began, and the distances at each scale add up to the total.
-- The pace rises with every tile, and no hop brings the tide closer.
+- After a shift up, any two taps go as far as three or four did before it.
 
-These are about the rules of a run. Overflow is checked at run time, and is far beyond any run.
+Of a run:
+- The right key is the one that the rule gives. Unless the run is over or you've only just stumbled,
+  it takes you over exactly one group and costs no life. A wrong key never moves you, and one
+  stumble costs one life.
+- The scale changes only at a boundary that both scales share. Shifting never moves you or the tide,
+  and costs no life. A shift that's accepted waits for one hop at most, and only if there's no
+  shared boundary where you stand.
+- A shift up is accepted exactly when the pace has opened the next scale, unless you're recovering
+  from a stumble or the run is over. A scale that has opened stays open.
+- Each hop counts at the scale where it began, and the distances at each scale add up to the total.
+  Nothing changes them once the run is over.
+- The pace rises with every tile, by the formula in NOTES.md. A hop gains the time that the pace
+  takes to cover it, up to the greatest lead, and no hop brings the tide closer.
+- While the game is paused, no hop, shift or passing time changes the run.
+
+Of what you may see:
+- At every scale, the letter of the larger group that you're in and your place in it give the right
+  key by the rule. The letters that are worked out for that group are the rule's, and those past the
+  fog are left out. Putting them on the screen is only tested.
+- Each scale is allowed fewer tiles ahead than the one below, or needs more replacements to work
+  them out, and never the reverse. That the screen shows just that much is only tested.
+
+The proofs stop at the keyboard, the clock and the screen. They're about calls that return, and
+don't rule out a panic. Overflow, which is far beyond any run, and a clock that goes backward during
+play are checked at run time.
 
 ## What's only tested
-The keyboard, the clock, pausing and everything that's drawn, including the results. So are when a
-scale opens, that each shift up slows the tapping and hides more, and that the screen always shows
-enough to work out the next key. One test plays every scale from the text on the screen alone, and
-test/run.stet plays the built program for 832,040 tiles.
+- Which key does what, reading the clock, and when the game pauses.
+- Everything that's drawn. Tests read the screen at every scale, and compare it with a plain model
+  of the rule: the tiles ahead at each width from 64 to 80, how the rows line up, the line that
+  spells out your group, the reminder of the rule, the advice and the results. The game takes 78
+  columns at most, however wide the terminal is.
+- The taps a second in the header. A test also taps a quarter faster and a quarter slower than that,
+  to see that the tide agrees.
+- That the screen is enough to play by. One test plays every scale from its text alone, and
+  test/run.stet plays the built program for 832,040 tiles.
+
+Of the colors, only the highlight on the next key and the warning on the pace are tested.
