@@ -73,6 +73,13 @@ pub fn App.shift_up(edit self) {
 pub fn App.shift_down(edit self) {
   claim @is_paused == old @is_paused and @run.distance == old @run.distance
 
+  // One key takes back a waiting shift, or else goes down one scale.
+  claim if not @is_paused and old @run.status is :ready | :hopping {
+    not @run.is_shift_waiting
+      and @run.scale
+        == if old @run.is_shift_waiting { old @run.scale } else { max(old @run.scale - 1, 0) }
+  }
+
   if not @is_paused { @run.shift_down() }
 }
 
