@@ -161,6 +161,18 @@ test "a terminal that's too small pauses the game" {
   expect game.press("\rl").contains("Distance 3") and game.app.run.lives == 5
 }
 
+test "Q and Enter can't throw away a run or its results while the terminal is too small" {
+  (before, unseen) = each(("", "qq"), ("", "q\r"), ("q", "q"), ("q", "\r"))
+  var game = Game.new()
+  _ = game.press("lsl" + before)
+  game.session.resize((50, 24))
+  _ = game.screen()
+  _ = game.press(unseen)
+  expect not game.session.has_quit()
+  game.session.resize((80, 24))
+  expect game.screen().contains(if before == "" { "Paused" } else { "Total          3" })
+}
+
 type Action = right_keys(u8) | key(u8) | wait(u8) | resize(u8, u8)
 
 test "any keys, waits and sizes leave a screen that agrees with the run" (actions: List<Action>) {
