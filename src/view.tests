@@ -1,5 +1,6 @@
 import ./game { Game }
 import ./reading
+import ./run { Scale }
 
 test "L and S hop, with or without Caps Lock" {
   var game = Game.new()
@@ -171,6 +172,44 @@ test "Q and Enter can't throw away a run or its results while the terminal is to
   expect not game.session.has_quit()
   game.session.resize((80, 24))
   expect game.screen().contains(if before == "" { "Paused" } else { "Total          3" })
+}
+
+// The keys that leave a game hopping, dazed, paused, at the results, or ready for a second run.
+fn keys_to_each_state(game: Game) -> List<Text> {
+  wrong_key = if game.app.run.next_group().tile is :long { "s" } else { "l" }
+  ["", wrong_key, "p", "q", "q\r"]
+}
+
+type Ascii = u8 where it < 128
+
+test "while the terminal is too small, no key but Ctrl-C and no wait changes the game" (
+  scale: Scale,
+  state: u8,
+  is_narrow: Bool,
+  size: u8,
+  presses: List<(Ascii, u8)>,
+) {
+  var game = Game.at(scale)
+  _ = game.hop()
+  _ = game.press(keys_to_each_state(game)[state % 5])
+  before = game.app
+  game.session.resize(if is_narrow { (Int(size) % 64, 24) } else { (80, Int(size) % 19) })
+  _ = game.screen()
+  for (key, time) in presses {
+    if key != 3 { _ = game.press("{Char(key)}") }
+    _ = game.wait(50ms * Int(time))
+    expect not game.session.has_quit()
+  }
+
+  _ = game.wait(1h)
+  game.session.resize((80, 24))
+  screen = game.screen()
+  expect game.app.run == before.run and game.app.earlier_best == before.earlier_best
+  expect screen.contains(match before.run.status {
+    :ready => "Enter start"
+    :over(_) => "Enter run again"
+    else => "Enter carry on"
+  })
 }
 
 type Action = right_keys(u8) | key(u8) | wait(u8) | resize(u8, u8)
