@@ -33,6 +33,7 @@
 - A scale opens when the pace would cover 50 of its long groups in a minute. A shift to a closed
   scale is ignored, and so is a second shift up while one is waiting.
 - Ctrl-Z pauses the run, and so does a terminal that's too small. A pause hides the path.
+- While the terminal is too small, every key is ignored except Ctrl-C and Ctrl-Z.
 - A terminal of fewer than 74 columns shows less of the path behind the player, and never less ahead.
   Just after a hop, the furthest tile may still be sliding in from the edge.
 - The results compare a run with the best one since the program started.

@@ -25,6 +25,13 @@ test "Ctrl-C isn't a success" {
   expect main() == 130
 }
 
+test "Ctrl-C quits in a terminal that's too small, as the message says" {
+  run_as_written()
+  Terminal.columns = 60
+  Stdin.after(1s, "\x03")
+  expect main() == 130 and Stdout.out.contains("Ctrl-C")
+}
+
 test "the terminal is put back after SIGTERM" {
   run_as_written()  // If the signal were lost, the program would rightly keep running.
   Signals.after(1s, :term)

@@ -41,6 +41,9 @@ pub fn show(edit app: App) {
     ui.intercept_keys(event => {
       catch_up(edit app, fits)
 
+      // The player couldn't see what a key did. Ctrl-C still quits, and Ctrl-Z still suspends.
+      if not fits { return false }
+
       // The key goes on to suspend the program, and the player will need a moment when it's back.
       if event is :key(:char('z'), :ctrl) { app.pause() }
       :key(key, :plain) = event else return false
