@@ -98,6 +98,17 @@ test "keys that were meant for the path don't dismiss the results" {
   expect game.session.has_quit()
 }
 
+test "a Q that's pressed just as the tide arrives shows the results, and doesn't quit" {
+  var game = Game.new()
+  _ = game.press("lsl")
+  expect game.wait(4990ms).contains("Q end")
+
+  // No frame is drawn between the tide and the key.
+  game.session.advance(20ms)
+  screen = game.press("q")
+  expect not game.session.has_quit() and screen.contains("Total          3")
+}
+
 test "Q shows the results once a run has begun, even during a stumble or a pause" {
   var game = Game.new()
   _ = game.press("l" + each("", "l") + each("", "p"))
