@@ -185,20 +185,31 @@ test "Q and Enter can't throw away a run or its results while the terminal is to
   expect game.screen().contains(if before == "" { "Paused" } else { "Total          3" })
 }
 
-// The keys that leave a game hopping, dazed, paused, at the results, or ready for a second run.
-fn keys_to_each_state(game: Game) -> List<Text> {
-  wrong_key = if game.app.run.next_group().tile is :long { "s" } else { "l" }
-  ["", wrong_key, "p", "q", "q\r"]
+fn wrong_key(game: Game) -> Text {
+  if game.app.run.next_group().tile is :long { "s" } else { "l" }
 }
 
-type Ascii = u8 where it < 128
+// The keys that leave a game hopping, dazed, paused, at the results, or ready for a second run.
+fn keys_to_each_state(game: Game) -> List<Text> { ["", wrong_key(game), "p", "q", "q\r"] }
+
+// Any key but Ctrl-C, which always quits. Q and Enter have cases so that they're drawn often.
+type Press = q | enter | other(Ascii)
+type Ascii = u8 where it < 128 and it != 3
+
+fn Press.keys(self) -> Text {
+  match self {
+    :q => "q"
+    :enter => "\r"
+    :other(key) => "{Char(key)}"
+  }
+}
 
 test "while the terminal is too small, no key but Ctrl-C and no wait changes the game" (
   scale: Scale,
   state: u8,
   is_narrow: Bool,
   size: u8,
-  presses: List<(Ascii, u8)>,
+  presses: List<(Press, u8)>,
 ) {
   var game = Game.at(scale)
   _ = game.hop()
@@ -206,8 +217,8 @@ test "while the terminal is too small, no key but Ctrl-C and no wait changes the
   before = game.app
   game.session.resize(if is_narrow { (Int(size) % 64, 24) } else { (80, Int(size) % 19) })
   _ = game.screen()
-  for (key, time) in presses {
-    if key != 3 { _ = game.press("{Char(key)}") }
+  for (press, time) in presses {
+    _ = game.press(press.keys())
     _ = game.wait(50ms * Int(time))
     expect not game.session.has_quit()
   }
@@ -221,6 +232,41 @@ test "while the terminal is too small, no key but Ctrl-C and no wait changes the
     :over(_) => "Enter run again"
     else => "Enter carry on"
   })
+}
+
+// Ends a run by the tide or by the last stumble, and draws no frame afterward.
+fn Game.lose(edit self, is_caught: Bool) {
+  _ = @hop()
+  if is_caught { return @session.advance(@app.run.lead) }
+  while @app.run.lives > 1 {
+    _ = @press(wrong_key(self))
+    _ = @wait(1s)
+    _ = @hop()
+  }
+
+  @session.send_keys(wrong_key(self))
+}
+
+test "results that come unasked stay for 0.6 seconds whatever is pressed, and then can be left" (
+  scale: Scale,
+  is_caught: Bool,
+  presses: List<(Press, u8)>,
+  is_quitting: Bool,
+) {
+  var game = Game.at(scale), time_left = 600ms
+  game.lose(is_caught)
+  ending = if is_caught { "The tide caught you at scale {scale}." } else { "your last life." }
+  for (press, time) in presses {
+    expect game.press(press.keys()).contains(ending) and not game.session.has_quit()
+    gap = min(1ms * Int(time), time_left - 1ms)
+    _ = game.wait(gap)
+    time_left -= gap
+  }
+
+  _ = game.screen()
+  expect game.wait(time_left).contains(ending)
+  screen = game.press(if is_quitting { "q" } else { "\r" })
+  expect if is_quitting { game.session.has_quit() } else { screen.contains("Distance 0") }
 }
 
 type Action = right_keys(u8) | key(u8) | wait(u8) | resize(u8, u8)
