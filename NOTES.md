@@ -20,6 +20,7 @@
 5. My distances at each scale add up to the distance that I really went.
 6. Each shift up slows the tapping and hides more, in a terminal of any size that the game accepts.
    But the screen always shows enough to work out the next key.
+7. Q and Enter never throw away a run or its results on a screen that I haven't had a chance to see.
 
 ## Other rules
 - Distance counts the tiles of scale 0, and a long and a short each count as one.
@@ -33,7 +34,8 @@
 - A scale opens when the pace would cover 50 of its long groups in a minute. A shift to a closed
   scale is ignored, and so is a second shift up while one is waiting.
 - Ctrl-Z pauses the run, and so does a terminal that's too small. A pause hides the path.
-- While the terminal is too small, every key is ignored except Ctrl-C and Ctrl-Z.
+- Every key but Ctrl-C and Ctrl-Z is ignored while the terminal is too small, and for 0.6 seconds
+  after the tide or the last stumble ends a run.
 - A terminal of fewer than 74 columns shows less of the path behind the player, and never less ahead.
   Just after a hop, the furthest tile may still be sliding in from the edge.
 - The results compare a run with the best one since the program started.

@@ -1,7 +1,7 @@
 // The state of the program, and what the player can do to it. There are no ports here, so the
 // caller says what time it is.
 import ./path { Tile }
-import ./run { Run }
+import ./run { Run, daze_time }
 import ./scene { Hop }
 
 pub type App {
@@ -10,6 +10,8 @@ pub type App {
   pub readonly is_paused: Bool = true,
   // How long the program had been running at the latest event.
   pub readonly now: Duration = 0s,
+  // This keeps up with `now` until the run is over, and is then the time when it ended.
+  played_until: Duration = 0s,
   pub readonly last_hop: Hop? = none,
   // The longest of the runs before this one, since the program started.
   pub readonly earlier_best: Size? = none,
@@ -34,8 +36,14 @@ pub fn App.advance_to(edit self, now: Duration) {
     @run.lead == max(old @run.lead - (now - old @now), 0s)
   }
 
+  if @run.status is not :over(_) { @played_until = now }
   if not @is_paused { @run.pass_time(now - @now) }
   @now = now
+}
+
+// True while keys that were meant for the run may still be on their way.
+pub fn App.has_just_lost(self) -> Bool {
+  @run.status is :over(:caught | :out_of_lives) and @now - @played_until < daze_time
 }
 
 pub fn App.hop(edit self, key: Tile) {

@@ -41,8 +41,8 @@ pub fn show(edit app: App) {
     ui.intercept_keys(event => {
       catch_up(edit app, fits)
 
-      // The player couldn't see what a key did. Ctrl-C still quits, and Ctrl-Z still suspends.
-      if not fits { return false }
+      // A key mustn't act on a screen that the player hasn't seen. Ctrl-C and Ctrl-Z still work.
+      if not fits or app.has_just_lost() { return false }
 
       // The key goes on to suspend the program, and the player will need a moment when it's back.
       if event is :key(:char('z'), :ctrl) { app.pause() }

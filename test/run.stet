@@ -73,6 +73,7 @@ fn main() {
     player.wait_for(text)
   }
 
+  _ = tasks.sleep(1s)  // The results ignore keys at first.
   player.terminal.add("q".bytes)
 
   // Read to the end, since it can't end while the terminal's buffer is full.
