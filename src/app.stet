@@ -36,6 +36,11 @@ pub fn App.advance_to(edit self, now: Duration) {
     @run.lead == max(old @run.lead - (now - old @now), 0s)
   }
 
+  // A stumble never leaves the player stuck.
+  claim if not @is_paused and old @run.status is :dazed(left) and now - old @now >= left {
+    @run.status is :stumbled
+  }
+
   if @run.status is not :over(_) { @played_until = now }
   if not @is_paused { @run.pass_time(now - @now) }
   @now = now
@@ -52,9 +57,10 @@ pub fn App.hop(edit self, key: Tile) {
   claim @is_paused == old @is_paused
 
   // Outside a pause, the run gets the key that was pressed, and gets it once.
-  claim if not @is_paused and old @run.status is :ready | :hopping {
+  claim if not @is_paused and old @run.status is :ready | :hopping | :stumbled {
     @run.distance == (if key == next.tile { next.end } else { next.start })
-      and @run.lives == old @run.lives - if key == next.tile { 0 } else { 1 }
+      and @run.lives
+        == old @run.lives - if key == next.tile or old @run.status is :stumbled { 0 } else { 1 }
   }
 
   if @is_paused { return }
@@ -65,6 +71,7 @@ pub fn App.hop(edit self, key: Tile) {
 
 pub fn App.shift_up(edit self) {
   claim @is_paused == old @is_paused and @run.distance == old @run.distance
+  claim @run.lead == old @run.lead and @run.lives == old @run.lives
 
   // One key is one shift, even where the next scale is open too.
   claim @run.scale + (if @run.is_shift_waiting { 1 } else { 0 })
@@ -80,6 +87,7 @@ pub fn App.shift_up(edit self) {
 
 pub fn App.shift_down(edit self) {
   claim @is_paused == old @is_paused and @run.distance == old @run.distance
+  claim @run.lead == old @run.lead and @run.lives == old @run.lives
 
   // One key takes back a waiting shift, or else goes down one scale.
   claim if not @is_paused and old @run.status is :ready | :hopping {
