@@ -9,6 +9,16 @@
   the player never has to guess either. So one row of groups always stays in view.
 - **What does "hiding more" count?** It's taken to count taps. Four groups at scale 1 cover as much
   ground as six tiles or more at scale 0, but they show fewer of the keys to come.
+- **Should the top scales give away less?** From scale 5, "hiding more" means more replacements to
+  do, and not fewer keys that can be worked out. The top row gives 1.4 keys on average at scales 4
+  and 5, but 6.3 at scale 9, which is about as many as at scale 0. Giving fewer would need a
+  different kind of clue.
+- **Should a peek cost anything?** At scales 5 and 6, B shows the hidden key in the top row, and
+  Space goes straight back. It costs only the two taps. A shift could cost some of the lead.
+- **Should a stop from outside pause the run?** Ctrl-Z does, but after `kill -STOP` or `kill -TSTP`
+  the tide gains all the time that passed. Any long gap between frames could count as a pause.
+- **Should Q quit before a run's first hop?** It does, and the best run goes with it, though the
+  last line says "Q end". It could show empty results first.
 
 ## Rules that must always hold
 1. The right key always follows from the replacement rule. It's never random, and the order never

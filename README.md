@@ -42,14 +42,15 @@ Of the path:
 - After a shift up, any two taps go as far as three or four did before it.
 
 Of a run:
-- The right key is the one that the rule gives. Unless the run is over or you've only just stumbled,
-  it takes you over exactly one group and costs no life. A wrong key never moves you, and one
-  stumble costs one life.
+- The right key is the one that the rule gives. Unless the run is paused or over, or you've only
+  just stumbled, it takes you over exactly one group and costs no life. A wrong key never moves you,
+  and one stumble costs one life.
 - The scale changes only at a boundary that both scales share. Shifting never moves you or the tide,
   and costs no life. A shift that's accepted waits for one hop at most, and only if there's no
   shared boundary where you stand.
 - A shift up is accepted exactly when the pace has opened the next scale, unless you're recovering
-  from a stumble or the run is over. A scale that has opened stays open.
+  from a stumble, a shift is already waiting, or the run is paused or over. A scale that has opened
+  stays open.
 - Each hop counts at the scale where it began, and the distances at each scale add up to the total.
   Nothing changes them once the run is over.
 - The pace rises with every tile, by the formula in NOTES.md. A hop gains the time that the pace
@@ -61,7 +62,8 @@ Of what you may see:
   key by the rule. The letters that are worked out for that group are the rule's, and those past the
   fog are left out. Putting them on the screen is only tested.
 - Each scale is allowed fewer tiles ahead than the one below, or needs more replacements to work
-  them out, and never the reverse. That the screen shows just that much is only tested.
+  them out, and never the reverse. That doesn't limit how many keys you can work out from the top
+  row. That the screen shows just that much is only tested.
 
 The proofs stop at the keyboard, the clock and the screen. They're about calls that return, and
 don't rule out a panic. Overflow, which is far beyond any run, and a clock that goes backward during
@@ -69,6 +71,7 @@ play are checked at run time.
 
 ## What's only tested
 - Which key does what, reading the clock, and when the game pauses.
+- That keys are ignored while the terminal is too small, and for a moment after you lose.
 - Everything that's drawn. Tests read the screen at every scale, and compare it with a plain model
   of the rule: the tiles ahead at each width from 64 to 80, how the rows line up, the line that
   spells out your group, the reminder of the rule, the advice and the results. The game takes 78
