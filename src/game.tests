@@ -39,7 +39,15 @@ pub fn Game.screen(edit self) -> Text { @frame().text() }
 
 pub fn Game.press(edit self, keys: Str) -> Text {
   @session.send_keys(keys)
-  @screen()
+  frame = @frame()
+
+  // A Session takes no more keys after Ctrl-Z, so a new one stands in for the shell's `fg`.
+  if keys.ends_with("\x1a") and not @session.has_quit() {
+    @session = ui.Session.new((frame.columns, frame.rows))
+    @session.advance(@app.now)
+  }
+
+  frame.text()
 }
 
 pub fn Game.wait(edit self, time: Duration) -> Text {

@@ -109,6 +109,14 @@ test "a Q that's pressed just as the tide arrives shows the results, and doesn't
   expect not game.session.has_quit() and screen.contains("Total          3")
 }
 
+test "Ctrl-Z just after the tide keeps the results, and they can be left afterward" {
+  var game = Game.new()
+  _ = game.press("lsl")
+  results = game.wait(5s)
+  expect game.press("\x1a") == results and game.wait(600ms) == results
+  expect game.press("\r").contains("Distance 0")
+}
+
 test "Q shows the results once a run has begun, even during a stumble or a pause" {
   var game = Game.new()
   _ = game.press("l" + each("", "l") + each("", "p"))
