@@ -19,6 +19,14 @@ test "q quits, and the terminal is put back" {
   expect Stdout.out.contains("Distance")
 }
 
+test "q quits from the instructions, or from the results of a run with no hops" {
+  run_as_written()
+  (keys, has_results) = each(("", false), ("\rp", false), ("\rq", true))
+  if not keys.is_empty() { Stdin.after(1s, keys) }
+  Stdin.after(2s, "q")
+  expect main() == 0 and Stdout.out.contains("You stopped at scale 0.") == has_results
+}
+
 test "Ctrl-C isn't a success" {
   run_as_written()
   Stdin.after(1s, "\x03")

@@ -124,6 +124,38 @@ test "Q shows the results once a run has begun, even during a stumble or a pause
   expect game.press("q").contains("You stopped at scale 0.") and not game.session.has_quit()
 }
 
+fn total(results: Str) -> Text { words_by_line(reading.line_with(results, "Total"))[0] }
+
+test "Q before a run's first hop shows the results, and keeps the best run" {
+  var game = Game.new()
+  results = game.press("lsllslslq\rq")
+  expect not game.session.has_quit() and results.contains("You stopped at scale 0.")
+  expect total(results) == "Total 0 Your best is 8."
+  expect total(game.press("\rlsllslsllslq")) == "Total 11 A new best! The last was 8."
+}
+
+test "Q before the very first hop shows empty results, and another Q quits" {
+  var game = Game.new()
+  results = game.press("q")
+  expect not game.session.has_quit() and total(results) == "Total 0"
+  expect words_by_line(results)[3..13] == List.filled_by(10, scale => "{scale} 0")
+  _ = game.press("q")
+  expect game.session.has_quit()
+}
+
+test "a run that's ended before its first hop doesn't become the best, though a stumble does" {
+  (keys, expected) = each(("", "Total 1"), ("s", "Total 1 A new best! The last was 0."))
+  var game = Game.new()
+  expect total(game.press(keys + "q\rlq")) == expected
+}
+
+test "Q quits from the instructions before a run's first hop" {
+  var game = Game.launch((80, 24))
+  expect game.press(each("", "\rp", "\rlq\rp")).contains("Q quit")
+  _ = game.press("q")
+  expect game.session.has_quit()
+}
+
 test "a new run begins just as the first did" {
   var fresh = Game.new(), game = Game.new()
   expect game.press("lsllslsl llq\r") == fresh.screen()
