@@ -38,6 +38,17 @@ pub fn letters_from_highlight(frame: Frame) -> Text {
   letters_in(tiles[next..].map(run => run.text).join(""))
 }
 
+// A key that the last line names: what the terminal sends for it, and what it's said to do.
+pub data NamedKey { typed: Text, action: Text }
+
+pub fn named_keys(screen: Str) -> List<NamedKey> {
+  last_line = screen.trim().cut_last('\n').1 else panic("there's only one line")
+  last_line.trim().split_text("   ").map(entry => {
+    (name, some(action)) = entry.cut(' ') else panic("{entry} has no action")
+    NamedKey { typed: name.replace("Enter", "\r").replace("Space", " "), action }
+  })
+}
+
 // What the reminder says that each tile is replaced by.
 pub data Rule { long: Text, short: Text }
 

@@ -1,6 +1,6 @@
 import ./game { Game }
 import ./reading
-import ./run { Scale }
+import ./run { Run, Scale }
 
 test "L and S hop, with or without Caps Lock" {
   var game = Game.new()
@@ -330,5 +330,64 @@ test "any keys, waits and sizes leave a screen that agrees with the run" (action
     }
 
     if game.session.has_quit() { return }
+  }
+}
+
+// Presses a key that the last line names, and checks it against the words that follow it there.
+fn Game.expect_effect_of(edit self, key: reading.NamedKey) {
+  var expected = copy @app.run
+  screen = @press(key.typed)
+  expect @session.has_quit() == (key.action == "quit")
+  match key.action {
+    "quit" => return
+    "end" | "end the run" => {
+      expect screen.contains("You stopped at scale {expected.scale}.")
+      expected.give_up()
+    }
+    "pause" => expect screen.contains("Replace each long tile")
+    "start" | "carry on" => expect screen.contains("Lives")
+    "run again" => expected = Run.new()
+    "long" => expected.hop(:long)
+    "short" => expected.hop(:short)
+    "up" => expected.shift_up()
+    "down" => expected.shift_down()
+    else => panic("this test doesn't know what it means to {key.action}")
+  }
+
+  expect @app.run == expected
+}
+
+type Choice = named_key(u8) | right_key | wait(u8) | shrink_and_restore
+type Choices = List<Choice> where it.size <= 30
+
+test "on every screen, each key that the last line names does what that line says" (
+  start: Scale?,
+  choices: Choices,
+) {
+  var game = if start is some(scale) { Game.at(scale) } else { Game.launch((80, 24)) }
+  for choice in choices {
+    keys = reading.named_keys(game.screen())
+    match choice {
+      :named_key(index) => {
+        var next = copy game
+        _ = next.press(keys[index % keys.size].typed)
+        if not next.session.has_quit() { game = next }
+      }
+      :right_key => _ = game.hop()
+      :wait(time) => _ = game.wait(50ms * Int(time))
+      :shrink_and_restore => {
+        game.session.resize((50, 24))
+        _ = game.screen()
+        _ = game.wait(50ms)
+        game.session.resize((80, 24))
+      }
+    }
+
+    // Another test says exactly when a loss makes the game ignore keys.
+    if game.app.has_just_lost() { continue }
+    for key in reading.named_keys(game.screen()) {
+      var trial = copy game
+      trial.expect_effect_of(key)
+    }
   }
 }
