@@ -17,8 +17,6 @@
   Space goes straight back. It costs only the two taps. A shift could cost some of the lead.
 - **Should a stop from outside pause the run?** Ctrl-Z does, but after `kill -STOP` or `kill -TSTP`
   the tide gains all the time that passed. Any long gap between frames could count as a pause.
-- **Should Q quit before a run's first hop?** It does, and the best run goes with it, though the
-  last line says "Q end". It could show empty results first.
 
 ## Rules that must always hold
 1. The right key always follows from the replacement rule. It's never random, and the order never
@@ -31,6 +29,8 @@
 6. Each shift up slows the tapping and hides more, in a terminal of any size that the game accepts.
    But the screen always shows enough to work out the next key.
 7. Q and Enter never throw away a run or its results on a screen that I haven't had a chance to see.
+8. On every screen, each key that the last line names does what that line says, whenever the game
+   takes that key.
 
 ## Other rules
 - Distance counts the tiles of scale 0, and a long and a short each count as one.
@@ -48,4 +48,5 @@
   after the tide or the last stumble ends a run.
 - A terminal of fewer than 74 columns shows less of the path behind the player, and never less ahead.
   Just after a hop, the furthest tile may still be sliding in from the edge.
-- The results compare a run with the best one since the program started.
+- The results compare a run with the best one since the program started. A run that's ended before
+  any hop or stumble leaves the best as it was, even if there's none yet.

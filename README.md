@@ -28,7 +28,7 @@ It needs a UTF-8 terminal of at least 64 by 19, and it saves nothing.
 | B or ↓ | Shifts down, or takes back a shift that's waiting |
 | P | Pauses, and shows the instructions |
 | Enter | Starts, carries on, or runs again |
-| Q | Ends the run and shows your distance at each scale, or quits if you aren't in one |
+| Q | Ends the run and shows your distance at each scale. Quits from the results, and from the instructions before a run's first hop |
 
 A run ends when the tide catches you, or at your fifth stumble. You see six tiles ahead at scale 0,
 and one at scale 4. From scale 5 you see none, and work them out from the group in the top row. That
@@ -70,7 +70,8 @@ don't rule out a panic. Overflow, which is far beyond any run, and a clock that 
 play are checked at run time.
 
 ## What's only tested
-- Which key does what, reading the clock, and when the game pauses.
+- Which key does what, reading the clock, and when the game pauses. One test reads the last line of
+  each screen, and checks that every key there does what it says.
 - That keys are ignored while the terminal is too small, and for a moment after you lose.
 - Everything that's drawn. Tests read the screen at every scale, and compare it with a plain model
   of the rule: the tiles ahead at each width from 64 to 80, how the rows line up, the line that

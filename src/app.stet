@@ -1,7 +1,7 @@
 // The state of the program, and what the player can do to it. There are no ports here, so the
 // caller says what time it is.
 import ./path { Tile }
-import ./run { Run, daze_time }
+import ./run { Run, daze_time, starting_lives }
 import ./scene { Hop }
 
 pub type App {
@@ -44,6 +44,11 @@ pub fn App.advance_to(edit self, now: Duration) {
   if @run.status is not :over(_) { @played_until = now }
   if not @is_paused { @run.pass_time(now - @now) }
   @now = now
+}
+
+// False on the results, and on the instructions before a run's first hop.
+pub fn App.is_in_run(self) -> Bool {
+  if @run.status is :ready { not @is_paused } else { @run.status is not :over(_) }
 }
 
 // True while keys that were meant for the run may still be on their way.
@@ -113,15 +118,19 @@ pub fn App.pause(edit self) {
 // Ends a pause, or begins a new run if this one is over.
 pub fn App.carry_on(edit self) {
   claim not @is_paused
-  claim if old @run.status is :over(_) {
-    @run == Run.new() and @earlier_best == max(old @earlier_best else 0, old @run.distance)
+  claim if old @run.status is :over(_) { @run == Run.new() } else { @run == old @run }
+
+  // A run counts toward the best once it's over, unless it ended before any hop or stumble.
+  claim if old @run.status is :over(_) and (old @run.distance > 0 or old @run.lives < 5) {
+    @earlier_best == max(old @earlier_best else 0, old @run.distance)
   } else {
-    @run == old @run and @earlier_best == old @earlier_best
+    @earlier_best == old @earlier_best
   }
 
   @is_paused = false
   if @run.status is not :over(_) { return }
-  @earlier_best = max(@earlier_best else 0, @run.distance)
+  was_played = @run.distance > 0 or @run.lives < starting_lives
+  if was_played { @earlier_best = max(@earlier_best else 0, @run.distance) }
   @run = Run.new()
   @last_hop = none
 }
