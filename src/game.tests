@@ -5,6 +5,8 @@ import ./app { App }
 import ./run { Scale }
 import ./view
 
+const time_between_frames = 500ms
+
 pub data Game { app: App, session: ui.Session }
 
 pub fn Game.launch(size: (Int, Int)) -> Game {
@@ -50,9 +52,26 @@ pub fn Game.press(edit self, keys: Str) -> Text {
   frame.text()
 }
 
+// Stands still while the game runs. It draws fewer frames than the real one, to keep tests quick.
 pub fn Game.wait(edit self, time: Duration) -> Text {
-  @session.advance(time)
+  var time_left = time
+  while time_left > time_between_frames {
+    @session.advance(time_between_frames)
+    _ = @frame()
+    time_left -= time_between_frames
+  }
+
+  @session.advance(time_left)
   @screen()
+}
+
+// Stops the game from outside, and types these keys before it can go on. Returns the screen that it
+// comes back with, a moment before the player can react.
+pub fn Game.freeze(edit self, time: Duration, keys: Str = "") -> Text {
+  @session.advance(time)
+  screen = @press(keys)
+  @session.advance(1ms)
+  screen
 }
 
 // Presses the right key, and returns the screen once the path has stopped sliding.

@@ -197,7 +197,8 @@ test "P stops the game, and hides the path" {
   paused = game.press("p")
   expect paused.contains("Paused") and not paused.contains("scale 0")
   _ = game.press("ls b")
-  _ = game.wait(1h)
+  _ = game.wait(10s)
+  _ = game.freeze(1h)
   expect game.press(each("p", "\r")).contains("Distance 8") and game.app.run == before
 }
 
@@ -206,7 +207,8 @@ test "a terminal that's too small pauses the game" {
   _ = game.press("ls")
   game.session.resize(each((63, 24), (80, 18)))
   expect game.screen().contains("needs a terminal of 64 by 19")
-  _ = game.wait(1h)
+  _ = game.wait(10s)
+  _ = game.freeze(1h)
   _ = game.press("\rs")
   game.session.resize((64, 19))
   expect game.screen().contains("Paused")
@@ -263,7 +265,8 @@ test "while the terminal is too small, no key but Ctrl-C and no wait changes the
     expect not game.session.has_quit()
   }
 
-  _ = game.wait(1h)
+  _ = game.wait(10s)
+  _ = game.freeze(1h)
   game.session.resize((80, 24))
   screen = game.screen()
   expect game.app.run == before.run and game.app.earlier_best == before.earlier_best
@@ -277,7 +280,11 @@ test "while the terminal is too small, no key but Ctrl-C and no wait changes the
 // Ends a run by the tide or by the last stumble, and draws no frame afterward.
 fn Game.lose(edit self, is_caught: Bool) {
   _ = @hop()
-  if is_caught { return @session.advance(@app.run.lead) }
+  if is_caught {
+    _ = @wait(@app.run.lead - 100ms)
+    return @session.advance(100ms)
+  }
+
   while @app.run.lives > 1 {
     _ = @press(wrong_key(self))
     _ = @wait(1s)
