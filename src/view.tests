@@ -227,6 +227,41 @@ test "Q and Enter can't throw away a run or its results while the terminal is to
   expect game.screen().contains(if before == "" { "Paused" } else { "Total          3" })
 }
 
+test "a freeze pauses the run, and standing still doesn't" {
+  var game = Game.new()
+  _ = game.press("lsllslsl")
+  expect game.freeze(6s).contains("Paused")
+  screen = game.press("\r")
+  expect screen.contains("Distance 8") and screen.contains("Lives ♥♥♥♥♥")
+  expect game.wait(4950ms).contains("Distance 8")
+  expect game.wait(50ms).contains("The tide caught you at scale 0.")
+}
+
+test "hops that are typed in a freeze do nothing, and a shift goes on waiting" {
+  var game = Game.new()
+  _ = game.press("lsllslsll ")
+  expect game.freeze(2s, "lls").contains("Paused")
+  screen = game.press("\r")
+  expect screen.contains("Distance 9") and screen.contains("Lives ♥♥♥♥♥")
+  expect screen.contains("Shifting up at the end of this group.")
+  shifted = game.press("s")
+  expect shifted.contains("Distance 10") and shifted.contains(" 0 [1] · ")
+}
+
+test "a freeze of a second or less is ordinary time" {
+  time = each(300ms, 1s)
+  var game = Game.new()
+  _ = game.press("lsllslsl")
+  expect not game.freeze(time).contains("Paused") and game.app.run.lead == 5s - time
+  expect game.press("l").contains("Distance 9")
+}
+
+test "the results stay on the screen through a freeze" {
+  var game = Game.new()
+  results = game.press("lsllslslq")
+  expect game.freeze(6s) == results and total(results) == "Total 8"
+}
+
 fn wrong_key(game: Game) -> Text {
   if game.app.run.next_group().tile is :long { "s" } else { "l" }
 }

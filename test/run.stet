@@ -1,5 +1,6 @@
-// Plays the built program, PROGRAM, on a terminal of its own. The run goes through every scale, and
-// about forty times as far as a person could, with keys that come from the replacement rule alone.
+// Plays the built program, PROGRAM, on a terminal of its own. The first run goes through every
+// scale, and about forty times as far as a person could, with keys that come from the replacement
+// rule alone. The second is stopped from outside.
 import exec
 import net
 import settings
@@ -39,6 +40,15 @@ fn Player.hop(edit self, keys: Str, scale: Int) {
   }
 }
 
+// Stops the program for two seconds, and types these keys meanwhile.
+fn Player.freeze(edit self, child: exec.Child, keys: Str) {
+  if Exec.signal(child, :stop, false) is not :done { panic("it can't be stopped") }
+  _ = tasks.sleep(1s)
+  @terminal.add(keys.bytes)
+  _ = tasks.sleep(1s)
+  if Exec.signal(child, :cont, false) is not :done { panic("it can't be continued") }
+}
+
 fn main() {
   program = settings.program("PROGRAM") else panic("PROGRAM isn't set")
   options = exec.Start {
@@ -74,7 +84,13 @@ fn main() {
   }
 
   _ = tasks.sleep(1s)  // The results ignore keys at first.
-  player.terminal.add("q".bytes)
+  player.terminal.add("\rlsllslsll ".bytes)
+  player.wait_for("Shifting up")
+  player.freeze(child, "lls")
+  player.wait_for("Paused")
+  player.terminal.add("\rs".bytes)
+  for text in ["Distance 10", "Lives ♥♥♥♥♥", "[1]"] { player.wait_for(text) }
+  player.terminal.add("qq".bytes)
 
   // Read to the end, since it can't end while the terminal's buffer is full.
   while tasks.limit_waits(10s, () => player.terminal.next()) is not none {}
