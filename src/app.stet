@@ -22,6 +22,10 @@ pub type App {
   claim every method {
     if old @is_paused and @is_paused { @run == old @run }
   }
+  // **A freeze** of more than a second costs nothing, and the run comes back paused.
+  claim every method {
+    if @now - old @now > 1s { @run == old @run and (@is_paused or @run.status is :over(_)) }
+  }
   // The best run is never forgotten.
   claim every method { (@earlier_best else 0) >= (old @earlier_best else 0) }
 

@@ -312,6 +312,41 @@ test "while the terminal is too small, no key but Ctrl-C and no wait changes the
   })
 }
 
+// Returns a game in any state that a player can reach by one of `keys_to_each_state` and a wait.
+fn game_in_state(scale: Scale, state: u8, wait: u8) -> Game {
+  var game = Game.at(scale)
+  _ = game.hop()
+  _ = game.press(keys_to_each_state(game)[state % 5])
+  _ = game.wait(50ms * (Int(wait) % 110))
+  game
+}
+
+test "after a freeze of over a second, the game is as if P had been pressed when it began" (
+  scale: Scale,
+  state: u8,
+  wait: u8,
+  extra_micros: u32,
+  typed: List<u8>,
+) {
+  keys = typed.map(choice => ["l", "s", " ", "b", "x"][choice % 5]).join("")
+  var game = game_in_state(scale, state, wait), paused = copy game
+  run = copy game.app.run
+  if not paused.app.is_paused { _ = paused.press("p") }
+  expect game.freeze(1s + 1us * (1 + Int(extra_micros)), keys) == paused.screen()
+  expect game.wait(6s) == paused.screen() and game.app.run == run
+}
+
+test "a freeze of up to a second is like standing still" (
+  scale: Scale,
+  state: u8,
+  wait: u8,
+  length: u8,
+) {
+  time = 50ms * (1 + Int(length) % 20)
+  var game = game_in_state(scale, state, wait), still = copy game
+  expect game.freeze(time) == still.wait(time) and game.app.run == still.app.run
+}
+
 // Ends a run by the tide or by the last stumble, and draws no frame afterward.
 fn Game.lose(edit self, is_caught: Bool) {
   _ = @hop()
@@ -399,7 +434,7 @@ fn Game.expect_effect_of(edit self, key: reading.NamedKey) {
   expect @app.run == expected
 }
 
-type Choice = named_key(u8) | right_key | wait(u8) | shrink_and_restore
+type Choice = named_key(u8) | right_key | wait(u8) | freeze | shrink_and_restore
 type Choices = List<Choice> where it.size <= 30
 
 test "on every screen, each key that the last line names does what that line says" (
@@ -417,6 +452,10 @@ test "on every screen, each key that the last line names does what that line say
       }
       :right_key => _ = game.hop()
       :wait(time) => _ = game.wait(50ms * Int(time))
+      :freeze => {
+        _ = game.freeze(2s)
+        _ = game.wait(50ms)
+      }
       :shrink_and_restore => {
         game.session.resize((50, 24))
         _ = game.screen()
