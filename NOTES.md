@@ -15,8 +15,6 @@
   different kind of clue.
 - **Should a peek cost anything?** At scales 5 and 6, B shows the hidden key in the top row, and
   Space goes straight back. It costs only the two taps. A shift could cost some of the lead.
-- **Should a stop from outside pause the run?** Ctrl-Z does, but after `kill -STOP` or `kill -TSTP`
-  the tide gains all the time that passed. Any long gap between frames could count as a pause.
 
 ## Rules that must always hold
 1. The right key always follows from the replacement rule. It's never random, and the order never
@@ -31,6 +29,8 @@
 7. Q and Enter never throw away a run or its results on a screen that I haven't had a chance to see.
 8. On every screen, each key that the last line names does what that line says, whenever the game
    takes that key.
+9. A freeze of more than a second costs me nothing: no lead, no life, no distance and no waiting
+   shift.
 
 ## Other rules
 - Distance counts the tiles of scale 0, and a long and a short each count as one.
@@ -44,6 +44,8 @@
 - A scale opens when the pace would cover 50 of its long groups in a minute. A shift to a closed
   scale is ignored, and so is a second shift up while one is waiting.
 - Ctrl-Z pauses the run, and so does a terminal that's too small. A pause hides the path.
+- A freeze is measured from the last frame or key before it, which can add up to 33 ms. Results stay
+  on the screen through it. A run with no hop yet comes back on the instructions, as after P.
 - Every key but Ctrl-C and Ctrl-Z is ignored while the terminal is too small, and for 0.6 seconds
   after the tide or the last stumble ends a run.
 - A terminal of fewer than 74 columns shows less of the path behind the player, and never less ahead.

@@ -34,6 +34,9 @@ A run ends when the tide catches you, or at your fifth stumble. You see six tile
 and one at scale 4. From scale 5 you see none, and work them out from the group in the top row. That
 takes one replacement at scale 5, and five at scale 9.
 
+If the game doesn't get to run for more than one second at a stretch, as after `kill -STOP`, the run
+comes back paused and the tide has gained nothing. A freeze of one second or less is ordinary time.
+
 ## What's proved
 Of the path:
 - Every group, at every scale, covers exactly the tiles that its own letter turns into by the
@@ -56,6 +59,8 @@ Of a run:
 - The pace rises with every tile, by the formula in NOTES.md. A hop gains the time that the pace
   takes to cover it, up to the greatest lead, and no hop brings the tide closer.
 - While the game is paused, no hop, shift or passing time changes the run.
+- A gap of more than a second on the game's clock leaves the run just as it was, and paused unless
+  it's over. A shorter gap never pauses it.
 
 Of what you may see:
 - At every scale, the letter of the larger group that you're in and your place in it give the right
@@ -70,7 +75,7 @@ don't rule out a panic. Overflow, which is far beyond any run, and a clock that 
 play are checked at run time.
 
 ## What's only tested
-- Which key does what, reading the clock, and when the game pauses. One test reads the last line of
+- Which key does what, reading the clock, and what else pauses the game. One test reads the last line of
   each screen, and checks that every key there does what it says.
 - That keys are ignored while the terminal is too small, and for a moment after you lose.
 - Everything that's drawn. Tests read the screen at every scale, and compare it with a plain model

@@ -4,6 +4,9 @@ import ./path { Tile }
 import ./run { Run, daze_time, starting_lives }
 import ./scene { Hop }
 
+// A longer gap between events means that the game was frozen, since it draws many frames a second.
+const longest_gap = 1s
+
 pub type App {
   pub readonly run: Run = Run.new(),
   // The instructions show during a pause, so the program starts in one.
@@ -32,7 +35,8 @@ pub type App {
 pub fn App.new() -> App { App {} }
 
 pub fn App.advance_to(edit self, now: Duration) {
-  claim @now == now and @is_paused == old @is_paused
+  claim @now == now
+  claim if now - old @now <= 1s { @is_paused == old @is_paused }
   claim @run.distance == old @run.distance and @run.lives == old @run.lives
 
   // The tide gains just the time since the last event, so none of a pause is charged afterward.
@@ -45,6 +49,7 @@ pub fn App.advance_to(edit self, now: Duration) {
     @run.status is :stumbled
   }
 
+  if now - @now > longest_gap { @pause() }
   if @run.status is not :over(_) { @played_until = now }
   if not @is_paused { @run.pass_time(now - @now) }
   @now = now
