@@ -248,6 +248,32 @@ test "hops that are typed in a freeze do nothing, and a shift goes on waiting" {
   expect shifted.contains("Distance 10") and shifted.contains(" 0 [1] · ")
 }
 
+test "a Q that's typed in a freeze ends the run, and no key behind it throws the results away" {
+  var game = Game.new()
+  _ = game.press("lsllslsl" + each("", "p"))
+  results = game.freeze(2s, each("q", "qq", "q\r"))
+  expect not game.session.has_quit() and total(results) == "Total 8"
+  _ = game.press("q")
+  expect game.session.has_quit()
+}
+
+test "a Q that's typed in a freeze before the first hop does what the frozen screen says" {
+  (keys, quits) = each(("", false), ("p", true), ("q", true))
+  var game = Game.new()
+  _ = game.press("lsllslslq\r" + keys)
+  screen = game.freeze(2s, "q")
+  expect game.session.has_quit() == quits
+  if not quits { expect total(screen) == "Total 0 Your best is 8." }
+}
+
+test "an Enter that's typed in a freeze carries on, and the hops behind it still do nothing" {
+  var game = Game.new()
+  _ = game.press("lsllslsl")
+  screen = game.freeze(2s, "\rll")
+  expect screen.contains("Distance 8") and screen.contains("Lives ♥♥♥♥♥")
+  expect game.press("l").contains("Distance 9")
+}
+
 test "a freeze of a second or less is ordinary time" {
   time = each(300ms, 1s)
   var game = Game.new()
