@@ -362,6 +362,32 @@ test "after a freeze of over a second, the game is as if P had been pressed when
   expect game.wait(6s) == paused.screen() and game.app.run == run
 }
 
+test "whatever is typed in a freeze during a run, it costs nothing and leaves the run on the screen" (
+  scale: Scale,
+  state: u8,
+  wait: u8,
+  typed: List<u8>,
+) {
+  keys = typed.map(choice => ["l", "s", " ", "b", "p", "\r", "q", "x"][choice % 8]).join("")
+  var game = game_in_state(scale, state, wait)
+  if not game.screen().contains("Q end") { return }
+  var expected = copy game.app.run, is_paused = true
+  best = game.app.earlier_best
+
+  // Enter, P and Q act as they do in a pause.
+  for key in keys.chars {
+    if key == 'q' { expected.give_up() }
+    if key == 'p' { is_paused = not is_paused }
+    if key == '\r' { is_paused = false }
+  }
+
+  screen = game.freeze(2s, keys)
+  expect not game.session.has_quit() and game.app.run == expected and game.app.earlier_best == best
+  expect screen.contains(
+    if keys.has('q') { "You stopped" } else if is_paused { "Replace each long" } else { "Lives" }
+  )
+}
+
 test "a freeze of up to a second is like standing still" (
   scale: Scale,
   state: u8,
