@@ -46,6 +46,9 @@
 - Ctrl-Z pauses the run, and so does a terminal that's too small. A pause hides the path.
 - A freeze is measured from the last frame or key before it, which can add up to 33 ms. Results stay
   on the screen through it. A run with no hop yet comes back on the instructions, as after P.
+- Of the keys typed in a freeze that began during a run, Enter and P act as they do in a pause. Hops
+  and shifts do nothing, even after an Enter. Q ends the run, even before the first hop, and a Q or
+  an Enter behind it does nothing, because of rule 7.
 - Every key but Ctrl-C and Ctrl-Z is ignored while the terminal is too small, and for 0.6 seconds
   after the tide or the last stumble ends a run.
 - A terminal of fewer than 74 columns shows less of the path behind the player, and never less ahead.

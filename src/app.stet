@@ -15,6 +15,9 @@ pub type App {
   pub readonly now: Duration = 0s,
   // This keeps up with `now` until the run is over, and is then the time when it ended.
   played_until: Duration = 0s,
+  // True from the end of a freeze that began during a run until the clock next moves. The keys that
+  // arrive at that instant were typed in the freeze, by a player who couldn't see what they did.
+  is_thawing: Bool = false,
   pub readonly last_hop: Hop? = none,
   // The longest of the runs before this one, since the program started.
   pub readonly earlier_best: Size? = none,
@@ -29,6 +32,21 @@ pub type App {
   claim every method {
     if @now - old @now > 1s { @run == old @run and (@is_paused or @run.status is :over(_)) }
   }
+  // Nor do the keys that were typed in it, which can only end the run and show its results.
+  claim every method {
+    if @is_thawing {
+      @run.lead == old @run.lead
+        and @run.lives == old @run.lives
+        and @run.distance == old @run.distance
+        and @run.scale == old @run.scale
+        and @run.is_shift_waiting == old @run.is_shift_waiting
+        and (@run.status == old @run.status or @run.status is :over(:gave_up))
+    }
+  }
+  // Only a freeze holds the keys back like that.
+  claim every method {
+    if @is_thawing and not old @is_thawing { @now - old @now > 1s }
+  }
   // The best run is never forgotten.
   claim every method { (@earlier_best else 0) >= (old @earlier_best else 0) }
 
@@ -37,6 +55,8 @@ pub fn App.new() -> App { App {} }
 pub fn App.advance_to(edit self, now: Duration) {
   claim @now == now
   claim if now - old @now <= 1s { @is_paused == old @is_paused }
+  claim if now - old @now > 1s and old @run.status is not :ready | :over(_) { @is_thawing }
+  claim if 0s < now - old @now <= 1s { not @is_thawing }
   claim @run.distance == old @run.distance and @run.lives == old @run.lives
 
   // The tide gains just the time since the last event, so none of a pause is charged afterward.
@@ -49,16 +69,28 @@ pub fn App.advance_to(edit self, now: Duration) {
     @run.status is :stumbled
   }
 
-  if now - @now > longest_gap { @pause() }
+  if now - @now > longest_gap {
+    if @is_in_run() { @is_thawing = true }
+    @pause()
+  } else if now > @now {
+    @is_thawing = false
+  }
+
   if @run.status is not :over(_) { @played_until = now }
   if not @is_paused { @run.pass_time(now - @now) }
   @now = now
 }
 
 // False on the results, and on the instructions before a run's first hop.
-pub fn App.is_in_run(self) -> Bool {
+fn App.is_in_run(self) -> Bool {
   if @run.status is :ready { not @is_paused } else { @run.status is not :over(_) }
 }
+
+// Quitting forgets the best run, so it has to be what the player's screen offered.
+pub fn App.can_quit(self) -> Bool { not @is_in_run() and not @is_thawing }
+
+// Whether hops and shifts reach the run.
+fn App.is_playing(self) -> Bool { not @is_paused and not @is_thawing }
 
 // True while keys that were meant for the run may still be on their way.
 pub fn App.has_just_lost(self) -> Bool {
@@ -70,14 +102,14 @@ pub fn App.hop(edit self, key: Tile) {
 
   claim @is_paused == old @is_paused
 
-  // Outside a pause, the run gets the key that was pressed, and gets it once.
-  claim if not @is_paused and old @run.status is :ready | :hopping | :stumbled {
+  // Outside a pause or a freeze, the run gets the key that was pressed, and gets it once.
+  claim if not @is_paused and not @is_thawing and old @run.status is :ready | :hopping | :stumbled {
     @run.distance == (if key == next.tile { next.end } else { next.start })
       and @run.lives
         == old @run.lives - if key == next.tile or old @run.status is :stumbled { 0 } else { 1 }
   }
 
-  if @is_paused { return }
+  if not @is_playing() { return }
   before = @run.distance
   @run.hop(key)
   if @run.distance > before { @last_hop = Hop { tile: key, at: @now } }
@@ -90,13 +122,14 @@ pub fn App.shift_up(edit self) {
   // One key is one shift, even where the next scale is open too.
   claim @run.scale + (if @run.is_shift_waiting { 1 } else { 0 })
     == old @run.scale
-      + if old @run.is_shift_waiting or (not @is_paused and (old @run).can_shift_up()) {
-        1
-      } else {
-        0
-      }
+      + if old @run.is_shift_waiting
+          or (not @is_paused and not @is_thawing and (old @run).can_shift_up()) {
+            1
+          } else {
+            0
+          }
 
-  if not @is_paused { @run.shift_up() }
+  if @is_playing() { @run.shift_up() }
 }
 
 pub fn App.shift_down(edit self) {
@@ -104,13 +137,13 @@ pub fn App.shift_down(edit self) {
   claim @run.lead == old @run.lead and @run.lives == old @run.lives
 
   // One key takes back a waiting shift, or else goes down one scale.
-  claim if not @is_paused and old @run.status is :ready | :hopping {
+  claim if not @is_paused and not @is_thawing and old @run.status is :ready | :hopping {
     not @run.is_shift_waiting
       and @run.scale
         == if old @run.is_shift_waiting { old @run.scale } else { max(old @run.scale - 1, 0) }
   }
 
-  if not @is_paused { @run.shift_down() }
+  if @is_playing() { @run.shift_down() }
 }
 
 pub fn App.give_up(edit self) {
@@ -124,20 +157,22 @@ pub fn App.pause(edit self) {
   @is_paused = @run.status is not :over(_)
 }
 
-// Ends a pause, or begins a new run if this one is over.
+// Ends a pause, or begins a new run if this one is over and the player could see its results.
 pub fn App.carry_on(edit self) {
+  spec runs_again = old @run.status is :over(_) and not old @is_thawing
+
   claim not @is_paused
-  claim if old @run.status is :over(_) { @run == Run.new() } else { @run == old @run }
+  claim @run == if runs_again { Run.new() } else { old @run }
 
   // A run counts toward the best once it's over, unless it ended before any hop or stumble.
-  claim if old @run.status is :over(_) and (old @run.distance > 0 or old @run.lives < 5) {
+  claim if runs_again and (old @run.distance > 0 or old @run.lives < 5) {
     @earlier_best == max(old @earlier_best else 0, old @run.distance)
   } else {
     @earlier_best == old @earlier_best
   }
 
   @is_paused = false
-  if @run.status is not :over(_) { return }
+  if @run.status is not :over(_) or @is_thawing { return }
   was_played = @run.distance > 0 or @run.lives < starting_lives
   if was_played { @earlier_best = max(@earlier_best else 0, @run.distance) }
   @run = Run.new()

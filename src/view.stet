@@ -66,7 +66,7 @@ fn obey(edit app: App, command: Command) {
     :shift_down => app.shift_down()
     :pause => if app.is_paused { app.carry_on() } else { app.pause() }
     :confirm => app.carry_on()
-    :quit => if app.is_in_run() { app.give_up() } else { ui.quit() }
+    :quit => if app.can_quit() { ui.quit() } else { app.give_up() }
   }
 }
 
