@@ -66,9 +66,14 @@ pub fn Game.wait(edit self, time: Duration) -> Text {
 }
 
 // Stops the game from outside, and types these keys before it can go on. Returns the screen that it
-// comes back with, a moment before the player can react.
-pub fn Game.freeze(edit self, time: Duration, keys: Str = "") -> Text {
+// comes back with, a moment before the player can react. Late keys are read after the first frame.
+pub fn Game.freeze(edit self, time: Duration, keys: Str = "", are_keys_late: Bool = false) -> Text {
   @session.advance(time)
+  if are_keys_late {
+    _ = @frame()
+    @session.advance(4ms)
+  }
+
   screen = @press(keys)
   @session.advance(1ms)
   screen

@@ -251,7 +251,7 @@ test "hops that are typed in a freeze do nothing, and a shift goes on waiting" {
 test "a Q that's typed in a freeze ends the run, and no key behind it throws the results away" {
   var game = Game.new()
   _ = game.press("lsllslsl" + each("", "p"))
-  results = game.freeze(2s, each("q", "qq", "q\r"))
+  results = game.freeze(2s, each("q", "qq", "q\r"), are_keys_late: each(false, true))
   expect not game.session.has_quit() and total(results) == "Total 8"
   _ = game.press("q")
   expect game.session.has_quit()
@@ -367,6 +367,7 @@ test "whatever is typed in a freeze during a run, it costs nothing and leaves th
   state: u8,
   wait: u8,
   typed: List<u8>,
+  are_keys_late: Bool,
 ) {
   keys = typed.map(choice => ["l", "s", " ", "b", "p", "\r", "q", "x"][choice % 8]).join("")
   var game = game_in_state(scale, state, wait)
@@ -381,7 +382,7 @@ test "whatever is typed in a freeze during a run, it costs nothing and leaves th
     if key == '\r' { is_paused = false }
   }
 
-  screen = game.freeze(2s, keys)
+  screen = game.freeze(2s, keys, are_keys_late)
   expect not game.session.has_quit() and game.app.run == expected and game.app.earlier_best == best
   expect screen.contains(
     if keys.has('q') { "You stopped" } else if is_paused { "Replace each long" } else { "Lives" }
