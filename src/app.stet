@@ -16,7 +16,7 @@ pub type App {
   // This keeps up with `now` until the run is over, and is then the time when it ended.
   played_until: Duration = 0s,
   // True from the end of a freeze that began during a run until the clock next moves. The keys that
-  // arrive at that instant were typed in the freeze, by a player who couldn't see what they did.
+  // were typed in the freeze all arrive at that instant, before the player can see what any did.
   is_thawing: Bool = false,
   pub readonly last_hop: Hop? = none,
   // The longest of the runs before this one, since the program started.
@@ -52,6 +52,8 @@ pub type App {
 
 pub fn App.new() -> App { App {} }
 
+pub fn App.was_frozen_until(self, now: Duration) -> Bool { now - @now > longest_gap }
+
 pub fn App.advance_to(edit self, now: Duration) {
   claim @now == now
   claim if now - old @now <= 1s { @is_paused == old @is_paused }
@@ -69,7 +71,7 @@ pub fn App.advance_to(edit self, now: Duration) {
     @run.status is :stumbled
   }
 
-  if now - @now > longest_gap {
+  if @was_frozen_until(now) {
     if @is_in_run() { @is_thawing = true }
     @pause()
   } else if now > @now {

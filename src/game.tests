@@ -74,7 +74,10 @@ pub fn Game.freeze(edit self, time: Duration, keys: Str = "", are_keys_late: Boo
     @session.advance(4ms)
   }
 
-  screen = @press(keys)
+  var screen = @press(keys)
+
+  // If there's no key to end a long freeze, the next frame does.
+  if keys.is_empty() and time > 1s { screen = @wait(33ms) }
   @session.advance(1ms)
   screen
 }

@@ -37,7 +37,7 @@ pub fn show(edit app: App) {
       ui.text("The game needs a terminal of {min_stage_columns} by {stage_rows}. Ctrl-C quits.")
     }
 
-    if ui.every("frame", frame_time) { catch_up(edit app, fits) }
+    if is_frame_due(app) { catch_up(edit app, fits) }
     ui.intercept_keys(event => {
       catch_up(edit app, fits)
 
@@ -51,6 +51,15 @@ pub fn show(edit app: App) {
       true
     })
   })
+}
+
+// After a freeze the frame waits, so that any keys typed in the freeze reach the game before it.
+fn is_frame_due(app: App) -> Bool {
+  if app.was_frozen_until(ui.elapsed()) {
+    ui.after("thaw", frame_time)
+  } else {
+    ui.every("frame", frame_time)
+  }
 }
 
 // The game only goes on while the player can see it.
