@@ -1,10 +1,12 @@
 // These tests run the real main on a fake terminal. Time is simulated, so waiting takes no time.
 import sockets { FakeSignals }
 import system { FakeEnv, FakeLog, FakeStdin, FakeStdout }
-import unix { FakeTerminal }
+import tasks
+import unix { FakeProcess, FakeTerminal, Process }
 
 with Env = FakeEnv.new(),
   Log = FakeLog.new(),
+  Process = FakeProcess.new(),
   Signals = FakeSignals.new(),
   Stdin = FakeStdin { input: [], stays_open: true },
   Stdout, Console = FakeStdout.new(),
@@ -60,4 +62,22 @@ test "after Ctrl-Z the run is paused, and carries on where it was" {
   expect main() == 0
   expect Stdout.out.contains("Paused") and Stdout.out.contains("You stopped at scale 0.")
   expect Stdout.out.contains("Total          3")
+}
+
+test "the run is paused after the machine has slept for more than a second" {
+  run_as_written()
+  (time, is_paused) = each((900ms, false), (1100ms, true), (8h, true))
+  Stdin.after(1s, "\rlsllslsl")
+  Stdin.after(3s, "lq")
+  Stdin.after(4s, "q")
+  (exit_code, _) = tasks.all(
+    () => main(),
+    () => {
+      _ = tasks.sleep(2s)
+      Process.time_asleep += time
+    },
+  )
+
+  expect exit_code == 0 and Stdout.out.contains("Paused") == is_paused
+  expect Stdout.out.contains("Total          {if is_paused { 8 } else { 9 }}")
 }
