@@ -34,8 +34,9 @@ A run ends when the tide catches you, or at your fifth stumble. You see six tile
 and one at scale 4. From scale 5 you see none, and work them out from the group in the top row. That
 takes one replacement at scale 5, and five at scale 9.
 
-If the game doesn't get to run for more than one second at a stretch, as after `kill -STOP`, the run
-comes back paused and the tide has gained nothing. A freeze of one second or less is ordinary time.
+If the game doesn't get to run for more than one second at a stretch, as after `kill -STOP` or while
+a laptop sleeps, the run comes back paused. The tide has gained nothing, and hops that you typed
+meanwhile don't count. A freeze of one second or less is ordinary time.
 
 ## What's proved
 Of the path:

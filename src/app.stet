@@ -13,6 +13,9 @@ pub type App {
   pub readonly is_paused: Bool = true,
   // How long the program had been running at the latest event.
   pub readonly now: Duration = 0s,
+  // How long the machine had been on by then. Unlike `now`, this counts the time that it slept.
+  // The first reading looks like a freeze, which does no harm, since the program starts paused.
+  uptime: Duration = 0s,
   // This keeps up with `now` until the run is over, and is then the time when it ended.
   played_until: Duration = 0s,
   // True from the end of a freeze that began during a run until the clock next moves. The keys that
@@ -30,7 +33,9 @@ pub type App {
   }
   // **A freeze** of more than a second costs nothing, and the run comes back paused.
   claim every method {
-    if @now - old @now > 1s { @run == old @run and (@is_paused or @run.status is :over(_)) }
+    if @now - old @now > 1s or @uptime - old @uptime > 1s {
+      @run == old @run and (@is_paused or @run.status is :over(_))
+    }
   }
   // Nor do the keys that were typed in it, which can only end the run and show its results.
   claim every method {
@@ -45,20 +50,24 @@ pub type App {
   }
   // Only a freeze holds the keys back like that.
   claim every method {
-    if @is_thawing and not old @is_thawing { @now - old @now > 1s }
+    if @is_thawing and not old @is_thawing { @now - old @now > 1s or @uptime - old @uptime > 1s }
   }
   // The best run is never forgotten.
   claim every method { (@earlier_best else 0) >= (old @earlier_best else 0) }
 
 pub fn App.new() -> App { App {} }
 
-pub fn App.was_frozen_until(self, now: Duration) -> Bool { now - @now > longest_gap }
+pub fn App.was_frozen_until(self, now: Duration, uptime: Duration) -> Bool {
+  now - @now > longest_gap or uptime - @uptime > longest_gap
+}
 
-pub fn App.advance_to(edit self, now: Duration) {
-  claim @now == now
-  claim if now - old @now <= 1s { @is_paused == old @is_paused }
-  claim if now - old @now > 1s and old @run.status is not :ready | :over(_) { @is_thawing }
-  claim if 0s < now - old @now <= 1s { not @is_thawing }
+pub fn App.advance_to(edit self, now: Duration, uptime: Duration) {
+  spec is_freeze = now - old @now > 1s or uptime - old @uptime > 1s
+
+  claim @now == now and @uptime == uptime
+  claim if not is_freeze { @is_paused == old @is_paused }
+  claim if is_freeze and old @run.status is not :ready | :over(_) { @is_thawing }
+  claim if not is_freeze and now > old @now { not @is_thawing }
   claim @run.distance == old @run.distance and @run.lives == old @run.lives
 
   // The tide gains just the time since the last event, so none of a pause is charged afterward.
@@ -71,7 +80,7 @@ pub fn App.advance_to(edit self, now: Duration) {
     @run.status is :stumbled
   }
 
-  if @was_frozen_until(now) {
+  if @was_frozen_until(now, uptime) {
     if @is_in_run() { @is_thawing = true }
     @pause()
   } else if now > @now {
@@ -80,7 +89,7 @@ pub fn App.advance_to(edit self, now: Duration) {
 
   if @run.status is not :over(_) { @played_until = now }
   if not @is_paused { @run.pass_time(now - @now) }
-  @now = now
+  (@now, @uptime) = (now, uptime)
 }
 
 // False on the results, and on the instructions before a run's first hop.

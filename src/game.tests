@@ -34,7 +34,9 @@ pub fn Game.at(scale: Scale, size: (Int, Int) = (80, 24)) -> Game {
 
 pub fn Game.frame(edit self) -> Frame {
   edit app = @app
-  @session.render((edit provider) => with ui.View = edit provider { view.show(edit app) })
+  @session.render((edit provider) => with ui.View = edit provider {
+    view.show(edit app, ui.elapsed())
+  })
 }
 
 pub fn Game.screen(edit self) -> Text { @frame().text() }

@@ -28,7 +28,7 @@ table command_for(key: Key) -> Command? {
 }
 
 // This runs several times for each key or timer, so the state changes only inside a handler.
-pub fn show(edit app: App) {
+pub fn show(edit app: App, uptime: Duration) {
   ui.with_size((columns, rows) => {
     fits = columns >= min_stage_columns and rows >= stage_rows
     if fits {
@@ -37,9 +37,9 @@ pub fn show(edit app: App) {
       ui.text("The game needs a terminal of {min_stage_columns} by {stage_rows}. Ctrl-C quits.")
     }
 
-    if is_frame_due(app) { catch_up(edit app, fits) }
+    if is_frame_due(app, uptime) { catch_up(edit app, uptime, fits) }
     ui.intercept_keys(event => {
-      catch_up(edit app, fits)
+      catch_up(edit app, uptime, fits)
 
       // A key mustn't act on a screen that the player hasn't seen. Ctrl-C and Ctrl-Z still work.
       if not fits or app.has_just_lost() { return false }
@@ -54,8 +54,8 @@ pub fn show(edit app: App) {
 }
 
 // After a freeze the frame waits, so that any keys typed in the freeze reach the game before it.
-fn is_frame_due(app: App) -> Bool {
-  if app.was_frozen_until(ui.elapsed()) {
+fn is_frame_due(app: App, uptime: Duration) -> Bool {
+  if app.was_frozen_until(ui.elapsed(), uptime) {
     ui.after("thaw", frame_time)
   } else {
     ui.every("frame", frame_time)
@@ -63,9 +63,9 @@ fn is_frame_due(app: App) -> Bool {
 }
 
 // The game only goes on while the player can see it.
-fn catch_up(edit app: App, is_visible: Bool) {
+fn catch_up(edit app: App, uptime: Duration, is_visible: Bool) {
   if not is_visible { app.pause() }
-  app.advance_to(ui.elapsed())
+  app.advance_to(ui.elapsed(), uptime)
 }
 
 fn obey(edit app: App, command: Command) {
