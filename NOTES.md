@@ -1,21 +1,5 @@
 # Notes
 
-## Open questions
-- **May a player shift up at any time?** The spec doesn't say. If so, the best opening would be to
-  shift straight to the top and guess. So a scale opens only once the pace is fast enough for it.
-- **How many scales are there?** The spec doesn't say. There are ten, 0 to 9, and the pace goes on
-  rising at the last one, so that every run ends.
-- **How much may be hidden?** The spec says that the key is never random, which is taken to mean that
-  the player never has to guess either. So one row of groups always stays in view.
-- **What does "hiding more" count?** It's taken to count taps. Four groups at scale 1 cover as much
-  ground as six tiles or more at scale 0, but they show fewer of the keys to come.
-- **Should the top scales give away less?** From scale 5, "hiding more" means more replacements to
-  do, and not fewer keys that can be worked out. The top row gives 1.4 keys on average at scales 4
-  and 5, but 6.3 at scale 9, which is about as many as at scale 0. Giving fewer would need a
-  different kind of clue.
-- **Should a peek cost anything?** At scales 5 and 6, B shows the hidden key in the top row, and
-  Space goes straight back. It costs only the two taps. A shift could cost some of the lead.
-
 ## Rules that must always hold
 1. The right key always follows from the replacement rule. It's never random, and the order never
    settles into a loop.
@@ -25,7 +9,8 @@
 4. The right key takes me over exactly one tile and never costs a life. A wrong key never moves me.
 5. My distances at each scale add up to the distance that I really went.
 6. Each shift up slows the tapping and hides more, in a terminal of any size that the game accepts.
-   But the screen always shows enough to work out the next key.
+   But one row of groups always stays in view, and the screen always shows enough to work out the
+   next key.
 7. Q and Enter never throw away a run or its results on a screen that I haven't had a chance to see.
 8. On every screen, each key that the last line names does what that line says, whenever the game
    takes that key.
@@ -34,6 +19,10 @@
 
 ## Other rules
 - Distance counts the tiles of scale 0, and a long and a short each count as one.
+- There are ten scales, 0 to 9. The pace goes on rising at the last one, so that every run ends.
+- "Hiding more" means fewer keys shown ahead or, from scale 5, more replacements to do. It doesn't
+  limit how many keys the player can work out, since that's the skill that the game rewards.
+- A peek by B and Space costs only its two taps.
 - The pace depends on the distance and not on the time. It's 70 + 8√distance + distance tiles a
   minute.
 - A hop gains the time that the pace takes to cover its tiles, up to a lead of 5 seconds. The gap
@@ -52,6 +41,7 @@
 - Every key but Ctrl-C and Ctrl-Z is ignored while the terminal is too small, and for 0.6 seconds
   after the tide or the last stumble ends a run.
 - A terminal of fewer than 74 columns shows less of the path behind the player, and never less ahead.
-  Just after a hop, the furthest tile may still be sliding in from the edge.
+  So the tide's warning is coarser there, at about 0.7 seconds a column in a terminal of 64. Just
+  after a hop, the furthest tile may still be sliding in from the edge.
 - The results compare a run with the best one since the program started. A run that's ended before
   any hop or stumble leaves the best as it was, even if there's none yet.
