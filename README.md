@@ -46,22 +46,25 @@ Of the path:
 - After a shift up, any two taps go as far as three or four did before it.
 
 Of a run:
-- The right key is the one that the rule gives. Unless the run is paused or over, or you've only
-  just stumbled, it takes you over exactly one group and costs no life. A wrong key never moves you,
-  and one stumble costs one life.
+- The right key is the one that the rule gives. Unless the run is paused or over, you've only just
+  stumbled, or you typed it in a freeze, it takes you over exactly one group and costs no life. A
+  wrong key never moves you, and one stumble costs one life.
 - The scale changes only at a boundary that both scales share. Shifting never moves you or the tide,
   and costs no life. A shift that's accepted waits for one hop at most, and only if there's no
   shared boundary where you stand.
 - A shift up is accepted exactly when the pace has opened the next scale, unless you're recovering
-  from a stumble, a shift is already waiting, or the run is paused or over. A scale that has opened
-  stays open.
+  from a stumble, a shift is already waiting, the run is paused or over, or you typed it in a
+  freeze. A scale that has opened stays open.
 - Each hop counts at the scale where it began, and the distances at each scale add up to the total.
   Nothing changes them once the run is over.
 - The pace rises with every tile, by the formula in NOTES.md. A hop gains the time that the pace
   takes to cover it, up to the greatest lead, and no hop brings the tide closer.
 - While the game is paused, no hop, shift or passing time changes the run.
-- A gap of more than a second on the game's clock leaves the run just as it was, and paused unless
-  it's over. A shorter gap never pauses it.
+- A gap of more than a second between readings of the clock leaves the run just as it was, and
+  paused unless it's over. A gap of a second or less never pauses it.
+- Once you've hopped, the keys that arrive at the instant when such a gap ends can't cost you lead,
+  a life, distance or a waiting shift, or replace your run with a new one. That the keys typed in a
+  freeze do arrive then, and that they can't quit, is only tested.
 
 Of what you may see:
 - At every scale, the letter of the larger group that you're in and your place in it give the right
@@ -78,6 +81,8 @@ play are checked at run time.
 ## What's only tested
 - Which key does what, reading the clock, and what else pauses the game. One test reads the last line of
   each screen, and checks that every key there does what it says.
+- That a real freeze shows as a gap on the clock. test/run.stet stops the built program, but a
+  laptop's sleep is only simulated.
 - That keys are ignored while the terminal is too small, and for a moment after you lose.
 - Everything that's drawn. Tests read the screen at every scale, and compare it with a plain model
   of the rule: the tiles ahead at each width from 64 to 80, how the rows line up, the line that
