@@ -1,6 +1,14 @@
 # Notes
 
+## Open questions
+- Does a pause of a second or less count toward a practice's speed? "Pauses and freezes of over a
+  second don't" can be read either way. For now no pause counts, however short.
+- Is the pause a "screen during practice"? For now it is, so its instructions leave out the tide and
+  the lives.
+
 ## Rules that must always hold
+These hold in a practice as well as in a run.
+
 1. The right key always follows from the replacement rule. It's never random, and the order never
    settles into a loop.
 2. Every group covers exactly the tiles beneath it, without gaps or overlaps.
@@ -11,11 +19,15 @@
 6. Each shift up slows the tapping and hides more, in a terminal of any size that the game accepts.
    But one row of groups always stays in view, and the screen always shows enough to work out the
    next key.
-7. Q and Enter never throw away a run or its results on a screen that I haven't had a chance to see.
+7. No key, digits included, throws away a run, a practice or its results on a screen that I haven't
+   had a chance to see.
 8. On every screen, each key that the last line names does what that line says, whenever the game
    takes that key.
 9. A freeze of more than a second costs me nothing: no lead, no life, no distance and no waiting
    shift.
+10. Practice never changes my best, or how a later run plays.
+11. The working is true: each round is the one before it with the rule applied, each bracketed letter
+    comes from the bracketed one before it, and the last is the right key.
 
 ## Other rules
 - Distance counts the tiles of scale 0, and a long and a short each count as one.
@@ -35,13 +47,39 @@
 - Ctrl-Z pauses the run, and so does a terminal that's too small. A pause hides the path.
 - A freeze is measured from the last frame or key before it, which can add up to 33 ms. Results stay
   on the screen through it. A run with no hop yet comes back on the instructions, as after P.
-- Of the keys typed in a freeze that began during a run, Enter and P act as they do in a pause. Hops
-  and shifts do nothing, even after an Enter. Q ends the run, even before the first hop, and a Q or
-  an Enter behind it does nothing, because of rule 7.
+- Of the keys typed in a freeze that began during a run, Enter and P act as they do in a pause. Hops,
+  shifts and digits do nothing, even after an Enter. Q ends the run, even before the first hop, and a
+  Q or an Enter behind it does nothing, because of rule 7.
+- Keys typed in a freeze that began on a screen with "Q quit" act as usual. But once they've started
+  a run or a practice and then paused or ended it, the rest act as if the freeze had begun during
+  it, because of rule 7.
 - Every key but Ctrl-C and Ctrl-Z is ignored while the terminal is too small, and for 0.6 seconds
   after the tide or the last stumble ends a run.
 - A terminal of fewer than 74 columns shows less of the path behind the player, and never less ahead.
   So the tide's warning is coarser there, at about 0.7 seconds a column in a terminal of 64. Just
   after a hop, the furthest tile may still be sliding in from the edge.
 - The results compare a run with the best one since the program started. A run that's ended before
-  any hop or stumble leaves the best as it was, even if there's none yet.
+  any hop or stumble leaves the best as it was, even if there's none yet. A run that's left by a
+  digit counts just as one that's left by Enter.
+- The results give the tiles, hops and stumbles at each scale and in total, and the bars show the
+  tiles. A hop counts at the scale where it began, and a stumble where the player stood. A stumble
+  is what would cost a life in a run.
+
+## Other rules of practice
+- Wherever the last line says "Q quit", it also says "0-9 practice", and a digit starts a practice at
+  that scale. Digits do nothing elsewhere.
+- A practice begins at its scale's first boundary at or after the distance where that scale opens in
+  a run. Its distance counts from 0, and holds only the tiles that are hopped.
+- It has no tide, pace or lives, and its screens don't mention them. All ten scales are open. Hops,
+  shifts, the fog, pauses, freezes and ignored keys are otherwise as in a run.
+- Only Q ends it. But as with a run, a pause before any hop or stumble says "Q quit", so a digit
+  there starts another practice. Enter goes back to the one that was paused.
+- "In a row" counts the hops since the last stumble, or since the start. The right key after a
+  stumble is the first of them. Shifts and pauses don't break the streak.
+- The working shows from a stumble until the right key. It's all that a practice shows beyond a run's
+  fog, and a run never shows it.
+- The results name the scale that was chosen, give the most hops in a row and the speed, and say
+  nothing of the best. Enter there starts an ordinary run.
+- Speed is the number of hops after the first, divided by the time from the first hop to the last.
+  Time spent stumbling counts. Pauses don't, and nor do freezes of over a second. If that time is
+  under a second, speed is left out.
