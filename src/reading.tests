@@ -5,6 +5,13 @@ pub fn line_with(screen: Str, text: Str) -> Text {
   screen.lines().first_where(line => line.contains(text)) else panic("no {text} in\n{screen}")
 }
 
+// Returns the numbers in the row of the results that has this label: tiles, hops and stumbles.
+pub fn counts(results: Str, label: Str) -> List<Int> {
+  row = results.lines().first_where(line => line.trim().starts_with("{label} "))
+    else panic("no row {label} in\n{results}")
+  row.words().list()[1..].filter_map(word => word.replace(",", "").to_int())
+}
+
 // Returns just the Ls and Ss.
 fn letters_in(text: Str) -> Text {
   text.char_list().filter(glyph => glyph is 'L' | 'S').map(glyph => "{glyph}").join("")

@@ -6,9 +6,10 @@ fn numbers_in(line: Str) -> List<Int> {
   line.words().filter_map(word => word.replace(",", "").to_int())
 }
 
-test "after a run up through every scale and back, each row has the tiles hopped at that scale" {
-  (columns, longest_bar) = each((64, 46), (80, 60))
+test "after a run up through every scale and back, each row has the tiles and hops at that scale" {
+  (columns, longest_bar) = each((64, 27), (80, 41))
   var game = Game.new((columns, 19)), hopped = List.filled(10, 0), screen = game.screen()
+  var hops = List.filled(10, 0)
 
   // The scale and the key are read from the screen, and the size of each hop comes from the model.
   for turn in 0..300 {
@@ -21,17 +22,18 @@ test "after a run up through every scale and back, each row has the tiles hopped
     scale = numbers_in(reading.line_with(screen, "│").cut_text("  ").0)[0]
     key = reading.next_key(screen)
     hopped[scale] += model.replace_letters(key, scale).size
+    hops[scale] += 1
     screen = game.press(key)
   }
 
   lines = game.press("q").lines().map(line => "{line}")
   most = hopped.max() else panic("there are no scales")
   for scale, tiles in hopped {
-    expect tiles > 0 and numbers_in(lines[4 + scale]) == [scale, tiles]
+    expect tiles > 0 and numbers_in(lines[4 + scale]) == [scale, tiles, hops[scale], 0]
     expect lines[4 + scale].count("▆") == (longest_bar * tiles).ceil_div(most)
   }
 
-  expect lines[15].trim().starts_with("Total") and numbers_in(lines[15]) == [hopped.sum()]
+  expect lines[15].trim().starts_with("Total") and numbers_in(lines[15]) == [hopped.sum(), 300, 0]
 }
 
 test "the last stumble says which tile it was, whichever that is" {
@@ -44,5 +46,25 @@ test "the last stumble says which tile it was, whichever that is" {
   }
 
   // The path goes on S L S, so the last of these keys is wrong.
-  expect game.press(keys).contains("That tile was {name}, and that was your last life.")
+  results = game.press(keys)
+  expect results.contains("That tile was {name}, and that was your last life.")
+  expect reading.counts(results, "Total")[2] == 5
+}
+
+test "a stumble counts once, at the scale where the player stood" {
+  var game = Game.new((64, 19))
+  _ = game.press("lsllslsl s")
+  _ = game.wait(700ms)
+  results = game.press("slsq")
+  expect reading.counts(results, "0") == [8, 8, 0] and reading.counts(results, "1") == [3, 2, 1]
+  expect reading.counts(results, "Total") == [11, 10, 1]
+}
+
+test "a stumble and a hop that come while a shift is waiting count at the lower scale" {
+  var game = Game.new((64, 19))
+  _ = game.press("lsllslsll l")
+  _ = game.wait(700ms)
+  results = game.press("sq")
+  expect results.contains("You stopped at scale 1.")
+  expect reading.counts(results, "0") == [10, 10, 1] and reading.counts(results, "1") == [0, 0, 0]
 }

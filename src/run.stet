@@ -34,6 +34,8 @@ pub type Run {
   // True if the player asked to shift up while they were inside a group of the next scale.
   pub readonly is_shift_waiting: Bool = false,
   pub readonly distance_by_scale: [Size; top_scale + 1] = [0; top_scale + 1],
+  pub readonly hops_by_scale: [Size; top_scale + 1] = [0; top_scale + 1],
+  pub readonly stumbles_by_scale: [Size; top_scale + 1] = [0; top_scale + 1],
 }
   // The player is never partway through a group of their own scale.
   claim is_boundary(@scale, @distance)
@@ -56,12 +58,33 @@ pub type Run {
         == if scale == old @scale { @distance - old @distance } else { 0 }
     }
   }
+  // A hop counts once, at the scale where it began.
+  claim every method {
+    every scale in 0..=top_scale {
+      @hops_by_scale[scale] - (old @hops_by_scale)[scale]
+        == if scale == old @scale and @distance > old @distance { 1 } else { 0 }
+    }
+  }
+  // A stumble counts once, where the player stood, however many wrong keys follow it.
+  claim every method {
+    every scale in 0..=top_scale {
+      @stumbles_by_scale[scale] - (old @stumbles_by_scale)[scale]
+        == if scale == old @scale
+            and old @status is :ready | :hopping
+            and @status is :dazed(_) | :over(:out_of_lives) {
+              1
+            } else {
+              0
+            }
+    }
+  }
   // The results of a run that's over are final.
   claim every method {
     if old @status is :over(_) { self == old self }
   }
   claim if @status is :dazed(left) { 0s < left <= 600ms }
   claim @lives <= 5
+  claim @lives + @stumbles_by_scale.sum() == 5
   claim (@lives == 0) == (@status is :over(:out_of_lives))
   claim 0s <= @lead <= max_lead and (@lead == 0s) == (@status is :over(:caught))
 
@@ -135,6 +158,7 @@ pub fn Run.hop(edit self, key: Tile) {
   if key == group.tile {
     proof path.hop_lands_on_boundary(@scale, @distance)
     @distance_by_scale[@scale] += group.end - group.start
+    @hops_by_scale[@scale] += 1
     @distance = group.end
     @lead = min(@lead + pace.time_to_cover(group), max_lead)
     @status = :hopping
@@ -142,6 +166,7 @@ pub fn Run.hop(edit self, key: Tile) {
     // A shift only ever waits for a short group, which is the last in the group above it.
     if @is_shift_waiting { (@scale, @is_shift_waiting) = (@scale + 1, false) }
   } else if @status is not :stumbled {
+    @stumbles_by_scale[@scale] += 1
     @lives -= 1
     @status = if @lives == 0 { :over(:out_of_lives) } else { :dazed(daze_time) }
   }

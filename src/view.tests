@@ -68,23 +68,23 @@ fn words_by_line(screen: Str) -> List<Text> {
   screen.lines().map(line => line.words().list().join(" ")).filter(line => not line.is_empty())
 }
 
-test "the results show the distance at each scale" {
+test "the results show the tiles, hops and stumbles at each scale" {
   var game = Game.new()
   _ = game.press("lsllslsl " + "lsl")
   expect words_by_line(game.wait(5s))[1..] == [
     "The tide caught you at scale 1.",
-    "Scale Tiles",
-    "0 8 {"▆".repeat(60)}",
-    "1 5 {"▆".repeat(38)}",
-    "2 0",
-    "3 0",
-    "4 0",
-    "5 0",
-    "6 0",
-    "7 0",
-    "8 0",
-    "9 0",
-    "Total 13",
+    "Scale Tiles Hops Stumbles",
+    "0 8 8 0 {"▆".repeat(41)}",
+    "1 5 3 0 {"▆".repeat(26)}",
+    "2 0 0 0",
+    "3 0 0 0",
+    "4 0 0 0",
+    "5 0 0 0",
+    "6 0 0 0",
+    "7 0 0 0",
+    "8 0 0 0",
+    "9 0 0 0",
+    "Total 13 11 0",
     "Enter run again Q quit",
   ]
 }
@@ -124,27 +124,32 @@ test "Q shows the results once a run has begun, even during a stumble or a pause
   expect game.press("q").contains("You stopped at scale 0.") and not game.session.has_quit()
 }
 
-fn total(results: Str) -> Text { words_by_line(reading.line_with(results, "Total"))[0] }
+// Returns the total's row, and whatever is said between that and the last line.
+fn total(results: Str) -> Text {
+  lines = words_by_line(results)
+  first = lines.find_where(line => line.starts_with("Total")) else panic("no total in\n{results}")
+  lines[first..lines.size - 1].join(" ")
+}
 
 test "Q before a run's first hop shows the results, and keeps the best run" {
   var game = Game.new()
   results = game.press("lsllslslq\rq")
   expect not game.session.has_quit() and results.contains("You stopped at scale 0.")
-  expect total(results) == "Total 0 Your best is 8."
-  expect total(game.press("\rlsllslsllslq")) == "Total 11 A new best! The last was 8."
+  expect total(results) == "Total 0 0 0 Your best is 8."
+  expect total(game.press("\rlsllslsllslq")) == "Total 11 11 0 A new best! The last was 8."
 }
 
 test "Q before the very first hop shows empty results, and another Q quits" {
   var game = Game.new()
   results = game.press("q")
-  expect not game.session.has_quit() and total(results) == "Total 0"
-  expect words_by_line(results)[3..13] == List.filled_by(10, scale => "{scale} 0")
+  expect not game.session.has_quit() and total(results) == "Total 0 0 0"
+  expect words_by_line(results)[3..13] == List.filled_by(10, scale => "{scale} 0 0 0")
   _ = game.press("q")
   expect game.session.has_quit()
 }
 
 test "a run that's ended before its first hop doesn't become the best, though a stumble does" {
-  (keys, expected) = each(("", "Total 1"), ("s", "Total 1 A new best! The last was 0."))
+  (keys, expected) = each(("", "Total 1 1 0"), ("s", "Total 1 1 0 A new best! The last was 0."))
   var game = Game.new()
   expect total(game.press(keys + "q\rlq")) == expected
 }
@@ -252,7 +257,7 @@ test "a Q that's typed in a freeze ends the run, and no key behind it throws the
   var game = Game.new()
   _ = game.press("lsllslsl" + each("", "p"))
   results = game.freeze(2s, each("q", "qq", "q\r"), are_keys_late: each(false, true))
-  expect not game.session.has_quit() and total(results) == "Total 8"
+  expect not game.session.has_quit() and total(results) == "Total 8 8 0"
   _ = game.press("q")
   expect game.session.has_quit()
 }
@@ -263,7 +268,7 @@ test "a Q that's typed in a freeze before the first hop does what the frozen scr
   _ = game.press("lsllslslq\r" + keys)
   screen = game.freeze(2s, "q")
   expect game.session.has_quit() == quits
-  if not quits { expect total(screen) == "Total 0 Your best is 8." }
+  if not quits { expect total(screen) == "Total 0 0 0 Your best is 8." }
 }
 
 test "an Enter that's typed in a freeze carries on, and the hops behind it still do nothing" {
@@ -285,7 +290,7 @@ test "a freeze of a second or less is ordinary time" {
 test "the results stay on the screen through a freeze" {
   var game = Game.new()
   results = game.press("lsllslslq")
-  expect game.freeze(6s) == results and total(results) == "Total 8"
+  expect game.freeze(6s) == results and total(results) == "Total 8 8 0"
 }
 
 fn wrong_key(game: Game) -> Text {

@@ -76,9 +76,9 @@ fn main() {
   player.hop(path[144..], top_scale)
   for text in [
     "The tide caught you at scale 9.",
-    "0        233",
-    "9    821,094",
-    "Total    832,040",
+    "0        233      233         0",
+    "9    821,094   10,802         0",
+    "Total    832,040   11,747         0",
   ] {
     player.wait_for(text)
   }
