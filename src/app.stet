@@ -71,7 +71,7 @@ pub fn App.advance_to(edit self, now: Duration, uptime: Duration) {
   claim @run.distance == old @run.distance and @run.lives == old @run.lives
 
   // The tide gains just the time since the last event, so none of a pause is charged afterward.
-  claim if not @is_paused and old @run.status is :hopping {
+  claim if not @is_paused and old @run.status is :hopping and @run.practice is none {
     @run.lead == max(old @run.lead - (now - old @now), 0s)
   }
 
@@ -110,14 +110,15 @@ pub fn App.has_just_lost(self) -> Bool {
 
 pub fn App.hop(edit self, key: Tile) {
   spec next = (old @run).next_group()
+  spec costs_life =
+    key != next.tile and old @run.status is not :stumbled and old @run.practice is none
 
   claim @is_paused == old @is_paused
 
   // Outside a pause or a freeze, the run gets the key that was pressed, and gets it once.
   claim if not @is_paused and not @is_thawing and old @run.status is :ready | :hopping | :stumbled {
-    @run.distance == (if key == next.tile { next.end } else { next.start })
-      and @run.lives
-        == old @run.lives - if key == next.tile or old @run.status is :stumbled { 0 } else { 1 }
+    @run.position == (if key == next.tile { next.end } else { next.start })
+      and @run.lives == old @run.lives - if costs_life { 1 } else { 0 }
   }
 
   if not @is_playing() { return }

@@ -66,6 +66,17 @@ pub fn is_open(scale: Int, distance: Int) -> Bool {
   tiles_per_minute(distance) >= 50 * replace_letters("L", scale).size
 }
 
+// Returns where a practice begins: at the first boundary of this scale where it's open.
+pub fn practice_start(scale: Int) -> Int {
+  var position = 0
+  for letter in path_letters().chars {
+    if is_open(scale, position) { break }
+    position += replace_letters("{letter}", scale).size
+  }
+
+  position
+}
+
 // The pace, over the average size of the first 2,584 groups of this scale.
 pub fn taps_per_second(scale: Int, distance: Int) -> F64 {
   letters = path_letters()

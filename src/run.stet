@@ -1,6 +1,8 @@
-// One run along the path. This module knows nothing about the screen or the clock.
+// One run along the path. A practice is a run with no tide, no lives and every scale open. This
+// module knows nothing about the screen or the clock.
 import ./pace
 import ./path { Group, Tile, is_boundary }
+import ./practice { Practice, starting_position }
 
 pub const top_scale = 9
 
@@ -25,7 +27,11 @@ pub type Status =
 
 pub type Run {
   pub readonly status: Status = :ready,
-  // How many tiles are behind the player.
+  // This is none in an ordinary run.
+  pub readonly practice: Practice? = none,
+  // How many tiles of the path are behind the player.
+  pub readonly position: Size = 0,
+  // How many of those they hopped, since a practice begins partway along.
   pub readonly distance: Size = 0,
   pub readonly lives: Size = starting_lives,
   // How long the tide will take to reach the player, if they stand still.
@@ -38,17 +44,26 @@ pub type Run {
   pub readonly stumbles_by_scale: [Size; top_scale + 1] = [0; top_scale + 1],
 }
   // The player is never partway through a group of their own scale.
-  claim is_boundary(@scale, @distance)
+  claim is_boundary(@scale, @position)
   // A shift waits only where the two scales don't share a boundary.
   claim if @is_shift_waiting {
-    @scale < top_scale and not is_boundary(@scale + 1, @distance)
+    @scale < top_scale and not is_boundary(@scale + 1, @position)
   }
   claim @distance_by_scale.sum() == @distance
+  // The distance is how far the player really went.
+  claim if @practice is none { @position == @distance }
+  claim every method { @position - old @position == @distance - old @distance }
+  // **A practice** has no tide or lives, so it only ends if the player gives up.
+  claim if @practice is not none {
+    @lead == 5s and @lives == 5 and @status is not :over(:caught | :out_of_lives)
+  }
+  // A run stays a run, and a practice remembers the scale that was chosen.
+  claim every method { @practice?.first_scale == (old @practice)?.first_scale }
   claim every method {
     // **Shared boundaries.** The scale changes only where the old one and the new one both have
     // one.
     if @scale != old @scale {
-      is_boundary(old @scale, @distance) and is_boundary(@scale, @distance)
+      is_boundary(old @scale, @position) and is_boundary(@scale, @position)
     }
   }
   // Distance is never lost, and only ever counts at the scale where the player was.
@@ -84,41 +99,51 @@ pub type Run {
   }
   claim if @status is :dazed(left) { 0s < left <= 600ms }
   claim @lives <= 5
-  claim @lives + @stumbles_by_scale.sum() == 5
+  claim if @practice is none { @lives + @stumbles_by_scale.sum() == 5 }
   claim (@lives == 0) == (@status is :over(:out_of_lives))
   claim 0s <= @lead <= max_lead and (@lead == 0s) == (@status is :over(:caught))
 
 pub fn Run.new() -> Run {
   claim result.status is :ready and result.distance == 0 and result.scale == 0
-  claim result.lives == 5 and result.lead == 5s
+  claim result.lives == 5 and result.lead == 5s and result.practice is none
 
   Run {}
 }
 
+pub fn Run.new_practice(scale: Scale) -> Run {
+  claim result.status is :ready and result.distance == 0 and result.scale == scale
+  claim result.position == starting_position(scale) and result.practice == Practice.new(scale)
+
+  Run { practice: Practice.new(scale), position: starting_position(scale), scale }
+}
+
+pub fn Run.is_practice(self) -> Bool { @practice is not none }
+
 // Returns what the player has to hop next.
 pub fn Run.next_group(self) -> Group {
-  claim result.start == @distance and result.tile == path.place_of(@scale, @distance).tile
-  claim result.end == @distance + path.size_of(result.tile, @scale)
+  claim result.start == @position and result.tile == path.place_of(@scale, @position).tile
+  claim result.end == @position + path.size_of(result.tile, @scale)
 
-  path.group_at(@scale, @distance)
+  path.group_at(@scale, @position)
 }
 
 // **No guessing.** The tiles that a hop crosses are the ones that its key turns into by the
 // replacement rule, whatever shifts and stumbles came before.
 pub proof fn key_follows_from_rule(run: Run, rounds: Size) {
-  require run.scale <= rounds, run.distance < path.grown(:long, rounds).size
+  require run.scale <= rounds, run.position < path.grown(:long, rounds).size
 
   claim if run.next_group() returns next {
     next.end <= path.grown(:long, rounds).size
-      and path.grown(:long, rounds)[run.distance..next.end] == path.grown(next.tile, run.scale)
+      and path.grown(:long, rounds)[run.position..next.end] == path.grown(next.tile, run.scale)
   }
 
-  path.place_is_on_path(run.scale, run.distance, rounds)
+  path.place_is_on_path(run.scale, run.position, rounds)
 }
 
 pub fn Run.hop(edit self, key: Tile) {
   spec next = (old self).next_group()
   spec is_heard = old @status is :ready | :hopping | :stumbled
+  spec is_stumble = key != next.tile and old @status is :ready | :hopping
 
   // No key brings the tide closer.
   claim @lead >= old @lead
@@ -131,7 +156,7 @@ pub fn Run.hop(edit self, key: Tile) {
 
   // **The right key** takes the player over exactly one group, and costs no life.
   claim if is_heard and key == next.tile {
-    @distance == next.end and @lives == old @lives and @status is :hopping
+    @position == next.end and @lives == old @lives and @status is :hopping
   }
 
   // A shift never waits for more than one hop.
@@ -146,20 +171,20 @@ pub fn Run.hop(edit self, key: Tile) {
       and @is_shift_waiting == old @is_shift_waiting
   }
 
-  claim @lives
-    == old @lives - if key != next.tile and old @status is :ready | :hopping { 1 } else { 0 }
+  claim @lives == old @lives - if is_stumble and @practice is none { 1 } else { 0 }
 
   // A stumble dazes the player, so that the keys already on their way can't cost more lives.
-  claim if @lives < old @lives { @status is :over(:out_of_lives) or @status == :dazed(600ms) }
-  claim if @lives == old @lives and @distance == old @distance { @status == old @status }
+  claim if is_stumble { @status is :over(:out_of_lives) or @status == :dazed(600ms) }
+  claim if not is_stumble and @distance == old @distance { @status == old @status }
 
   if @status is :dazed(_) | :over(_) { return }
   group = @next_group()
   if key == group.tile {
-    proof path.hop_lands_on_boundary(@scale, @distance)
+    proof path.hop_lands_on_boundary(@scale, @position)
     @distance_by_scale[@scale] += group.end - group.start
     @hops_by_scale[@scale] += 1
-    @distance = group.end
+    @distance += group.end - group.start
+    @position = group.end
     @lead = min(@lead + pace.time_to_cover(group), max_lead)
     @status = :hopping
 
@@ -167,25 +192,28 @@ pub fn Run.hop(edit self, key: Tile) {
     if @is_shift_waiting { (@scale, @is_shift_waiting) = (@scale + 1, false) }
   } else if @status is not :stumbled {
     @stumbles_by_scale[@scale] += 1
-    @lives -= 1
+    if not @is_practice() { @lives -= 1 }
     @status = if @lives == 0 { :over(:out_of_lives) } else { :dazed(daze_time) }
   }
 }
+
+pub fn Run.is_open(self, scale: Scale) -> Bool { @is_practice() or pace.is_open(scale, @distance) }
 
 pub fn Run.can_shift_up(self) -> Bool {
   // Nothing else refuses a shift up.
   claim result
     == (@status is :ready | :hopping
       and @scale < 9
-      and pace.tiles_per_minute(@distance) >= 50 * path.size_of(:long, @scale + 1))
+      and (@practice is not none
+        or pace.tiles_per_minute(@distance) >= 50 * path.size_of(:long, @scale + 1)))
 
-  @status is :ready | :hopping and @scale < top_scale and pace.is_open(@scale + 1, @distance)
+  @status is :ready | :hopping and @scale < top_scale and @is_open(@scale + 1)
 }
 
 // Shifts up now if both scales have a boundary here, and otherwise after the next hop.
 pub fn Run.shift_up(edit self) {
   spec is_allowed = (old self).can_shift_up()
-  spec is_shared = is_boundary(old @scale + 1, old @distance)
+  spec is_shared = is_boundary(old @scale + 1, old @position)
 
   claim @distance == old @distance and @lives == old @lives
   claim @lead == old @lead and @status == old @status
@@ -193,7 +221,7 @@ pub fn Run.shift_up(edit self) {
   claim @is_shift_waiting == if is_allowed { not is_shared } else { old @is_shift_waiting }
 
   if not @can_shift_up() { return }
-  if path.starts_group(@scale + 1, @distance) { @scale += 1 } else { @is_shift_waiting = true }
+  if path.starts_group(@scale + 1, @position) { @scale += 1 } else { @is_shift_waiting = true }
 }
 
 // Takes back a shift that's waiting, or else shifts down, which never has to wait.
@@ -216,7 +244,12 @@ pub fn Run.pass_time(edit self, time: Duration) {
 
   claim @distance == old @distance and @lives == old @lives
   claim @scale == old @scale and @is_shift_waiting == old @is_shift_waiting
-  claim @lead == if old @status is :hopping { max(old @lead - time, 0s) } else { old @lead }
+  claim @lead
+    == if old @status is :hopping and @practice is none {
+      max(old @lead - time, 0s)
+    } else {
+      old @lead
+    }
 
   // Only the tide ends a run here, and a daze wears off when its time is up.
   claim match old @status {
@@ -227,6 +260,7 @@ pub fn Run.pass_time(edit self, time: Duration) {
   }
 
   match @status {
+    :hopping if @is_practice() => {}
     :hopping if time < @lead => @lead -= time
     :hopping => (@lead, @status) = (0s, :over(:caught))
     :dazed(left) => @status = if time < left { :dazed(left - time) } else { :stumbled }

@@ -142,20 +142,65 @@ test "each further scale takes the same fingers further, and the tide still wins
 
 type Move = right_keys(u8) | hop(Tile) | up | down | wait(u8)
 
-test "any run keeps in step with the path of the plain model" (moves: List<Move>) {
-  var run = Run.new(), letters = model.path_letters()
+// `start` is where on the path the run should have begun.
+fn Run.expect_to_follow_path(edit self, start: Int, moves: [Move]) {
+  var letters = model.path_letters()
   for move in moves {
     match move {
-      :right_keys(count) => for _ in 0..Int(count) / 8 { run.hop(run.next_group().tile) }
-      :hop(key) => run.hop(key)
-      :up => run.shift_up()
-      :down => run.shift_down()
-      :wait(time) => run.pass_time(10ms * Int(time))
+      :right_keys(count) => for _ in 0..Int(count) / 8 { @hop(@next_group().tile) }
+      :hop(key) => @hop(key)
+      :up => @shift_up()
+      :down => @shift_down()
+      :wait(time) => @pass_time(10ms * Int(time))
     }
 
-    beneath = model.replace_letters(run.next_group().tile.letter, run.scale)
-    while letters.size < run.distance + beneath.size { letters = model.replace_letters(letters, 1) }
-    expect letters[run.distance..].starts_with(beneath)
-    expect run.next_group().start == run.distance
+    position = start + @distance
+    beneath = model.replace_letters(@next_group().tile.letter, @scale)
+    while letters.size < position + beneath.size { letters = model.replace_letters(letters, 1) }
+    expect letters[position..].starts_with(beneath)
+    expect @next_group().start == position
   }
+}
+
+test "any run keeps in step with the path of the plain model" (moves: List<Move>) {
+  var run = Run.new()
+  run.expect_to_follow_path(0, moves)
+}
+
+test "any practice keeps in step with the plain model too, and doesn't end" (
+  scale: Scale,
+  moves: List<Move>,
+) {
+  var run = Run.new_practice(scale)
+  run.expect_to_follow_path(model.practice_start(scale), moves)
+  expect run.status is not :over(_)
+}
+
+test "a practice begins at its scale's first open boundary, with no distance" {
+  scale: Scale = each(0..=9)
+  run = Run.new_practice(scale)
+  expect run.position == model.practice_start(scale) and run.distance == 0 and run.scale == scale
+}
+
+test "every scale is open in a practice, but a shift still waits for a shared boundary" {
+  var low = Run.new_practice(0), middle = Run.new_practice(5)
+  low.play("++++++++++")
+  expect low.scale == 9 and not low.is_shift_waiting
+  middle.play("+")
+  expect middle.scale == 5 and middle.is_shift_waiting
+  middle.play("S")
+  expect middle.scale == 6 and middle.distance == 8 and middle.position == 432
+}
+
+test "a practice outlasts any wait, and more than five stumbles" {
+  var run = Run.new_practice(9)
+  for keys in ["LS", "SL", "LS", "SL", "SL", "LS"] {
+    run.play(keys)
+    expect run.status == :dazed(600ms)
+    run.pass_time(600ms)
+    run.play(keys)
+    run.pass_time(1h)
+  }
+
+  expect run.status is :hopping and run.distance == 432 and run.stumbles_by_scale[9] == 6
 }

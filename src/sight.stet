@@ -42,12 +42,12 @@ pub spec fn tiles_in_view(run: Run) -> Int {
 
 // Returns the position where the fog begins.
 fn horizon(run: Run) -> Size {
-  claim result == after_hops(run.scale, run.distance, tiles_in_view(run))
+  claim result == after_hops(run.scale, run.position, tiles_in_view(run))
 
   least = if run.status is :dazed(_) | :stumbled { 1 } else { 0 }
-  var position = run.distance
+  var position = run.position
   for hops in 0..max(sight_at(run.scale).tiles_ahead, least) {
-    invariant position == after_hops(run.scale, run.distance, hops)
+    invariant position == after_hops(run.scale, run.position, hops)
 
     position = path.group_at(run.scale, position).end
   }
@@ -76,15 +76,15 @@ pub fn max_columns_ahead() -> Int {
 // least `columns_behind`, or to the start of the path.
 pub fn row(run: Run, scale: Size, columns_behind: Size) -> List<Piece> {
   height = scale - run.scale
-  var group = path.group_at(scale, run.distance)
+  var group = path.group_at(scale, run.position)
   var left =
-    -path.groups_between(run.scale, group.start, run.distance).sum(own => width_of(own.tile, 0))
+    -path.groups_between(run.scale, group.start, run.position).sum(own => width_of(own.tile, 0))
   while left > -columns_behind and group.start > 0 {
     group = path.group_at(scale, group.start - 1)
     left -= width_of(group.tile, height)
   }
 
-  end = if height > 0 { max(horizon(run), run.distance + 1) } else { horizon(run) }
+  end = if height > 0 { max(horizon(run), run.position + 1) } else { horizon(run) }
   var pieces = List<Piece>()
   for shown in path.groups_between(scale, group.start, end) {
     width = width_of(shown.tile, height)
@@ -101,15 +101,15 @@ pub data GuideGroup { tile: Tile, parts: List<Tile?>, hopped: Size }
 pub fn guide_group(run: Run) -> GuideGroup {
   spec height = sight_at(run.scale).guide_height
   spec keys = path.grown(result.tile, height)
-  spec guide = path.place_of(run.scale + height, run.distance)
+  spec guide = path.place_of(run.scale + height, run.position)
 
   claim result.tile == guide.tile
-  claim after_hops(run.scale, guide.start, result.hopped) == run.distance
+  claim after_hops(run.scale, guide.start, result.hopped) == run.position
 
   // **No guessing.** Replace the guide's letter, skip the tiles that were hopped, and the next is
   // the right key.
   claim result.hopped < keys.size
-    and keys[result.hopped] == path.place_of(run.scale, run.distance).tile
+    and keys[result.hopped] == path.place_of(run.scale, run.position).tile
 
   // Every letter before the fog is the one that the rule gives, and none beyond it is given away.
   claim result.parts.size == keys.size
@@ -117,9 +117,9 @@ pub fn guide_group(run: Run) -> GuideGroup {
     result.parts[index] == if index < result.hopped + tiles_in_view(run) { some(key) } else { none }
   }
 
-  group = path.group_at(guide_scale(run), run.distance)
+  group = path.group_at(guide_scale(run), run.position)
   parts = path.groups_between(run.scale, group.start, group.end)
-  hopped = path.groups_between(run.scale, group.start, run.distance).size
+  hopped = path.groups_between(run.scale, group.start, run.position).size
   fog = horizon(run)
   proof guide_lines_up(run, parts, hopped)
   GuideGroup {
