@@ -1,7 +1,7 @@
 // The state of the program, and what the player can do to it. There are no ports here, so the
 // caller says what time it is.
 import ./path { Tile }
-import ./run { Run, daze_time, starting_lives }
+import ./run { Run, Scale, daze_time, starting_lives }
 import ./scene { Hop }
 
 // A longer gap between events means that the game was frozen, since it draws many frames a second.
@@ -22,7 +22,7 @@ pub type App {
   // were typed in the freeze all arrive at that instant, before the player can see what any did.
   is_thawing: Bool = false,
   pub readonly last_hop: Hop? = none,
-  // The longest of the runs before this one, since the program started.
+  // The longest of the runs before this one, since the program started. Practice isn't a run.
   pub readonly earlier_best: Size? = none,
 }
   // The results are never paused.
@@ -54,6 +54,10 @@ pub type App {
   }
   // The best run is never forgotten.
   claim every method { (@earlier_best else 0) >= (old @earlier_best else 0) }
+  // **Practice** never changes the best.
+  claim every method {
+    if old @run.practice is not none { @earlier_best == old @earlier_best }
+  }
 
 pub fn App.new() -> App { App {} }
 
@@ -97,8 +101,9 @@ fn App.is_in_run(self) -> Bool {
   if @run.status is :ready { not @is_paused } else { @run.status is not :over(_) }
 }
 
-// Quitting forgets the best run, so it has to be what the player's screen offered.
-pub fn App.can_quit(self) -> Bool { not @is_in_run() and not @is_thawing }
+// Quitting forgets the best run, and a practice replaces this one, so either has to be what the
+// player's screen offered.
+pub fn App.can_leave(self) -> Bool { not @is_in_run() and not @is_thawing }
 
 // Whether hops and shifts reach the run.
 fn App.is_playing(self) -> Bool { not @is_paused and not @is_thawing }
@@ -169,6 +174,11 @@ pub fn App.pause(edit self) {
   @is_paused = @run.status is not :over(_)
 }
 
+// A run counts toward the best as it's left, unless it ended before any hop or stumble.
+spec fn counts_toward_best(run: Run) -> Bool {
+  run.practice is none and (run.distance > 0 or run.lives < 5)
+}
+
 // Ends a pause, or begins a new run if this one is over and the player could see its results.
 pub fn App.carry_on(edit self) {
   spec runs_again = old @run.status is :over(_) and not old @is_thawing
@@ -176,17 +186,38 @@ pub fn App.carry_on(edit self) {
   claim not @is_paused
   claim @run == if runs_again { Run.new() } else { old @run }
 
-  // A run counts toward the best once it's over, unless it ended before any hop or stumble.
-  claim if runs_again and (old @run.distance > 0 or old @run.lives < 5) {
+  claim if runs_again and counts_toward_best(old @run) {
     @earlier_best == max(old @earlier_best else 0, old @run.distance)
   } else {
     @earlier_best == old @earlier_best
   }
 
   @is_paused = false
-  if @run.status is not :over(_) or @is_thawing { return }
+  if @run.status is :over(_) and not @is_thawing { @begin(Run.new()) }
+}
+
+pub fn App.start_practice(edit self, scale: Scale) {
+  // It starts only from the results, or from the instructions before any hop or stumble.
+  spec starts = not old @is_thawing
+    and (old @run.status is :over(_) or (old @run.status is :ready and old @is_paused))
+
+  claim if starts { @run == Run.new_practice(scale) and not @is_paused } else { self == old self }
+  claim if starts and counts_toward_best(old @run) {
+    @earlier_best == max(old @earlier_best else 0, old @run.distance)
+  } else {
+    @earlier_best == old @earlier_best
+  }
+
+  if @can_leave() { @begin(Run.new_practice(scale)) }
+}
+
+fn App.begin(edit self, take next: Run) {
+  require not @is_thawing
+
   was_played = @run.distance > 0 or @run.lives < starting_lives
-  if was_played { @earlier_best = max(@earlier_best else 0, @run.distance) }
-  @run = Run.new()
-  @last_hop = none
+  if was_played and not @run.is_practice() {
+    @earlier_best = max(@earlier_best else 0, @run.distance)
+  }
+
+  (@run, @is_paused, @last_hop) = (next, false, none)
 }

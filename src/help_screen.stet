@@ -20,7 +20,7 @@ pub fn draw(edit frame: Frame, run: Run) {
   draw_sample(edit frame)
   put_lines(edit frame, sample_row + sample_scale + 2, [
     "Hop it with L and S, ahead of a tide that keeps speeding up.",
-    "A wrong key costs a life.",
+    "A wrong key costs a life. Or practice any scale, with no tide.",
     "",
     "Space or ↑ shifts up, so that one tap hops a whole group, and",
     "B or ↓ shifts back down. The higher you go, the less you see,",
@@ -30,7 +30,7 @@ pub fn draw(edit frame: Frame, run: Run) {
   ink.put_keys(
     edit frame,
     if is_fresh {
-      [("Enter", "start"), ("Q", "quit")]
+      [("Enter", "start"), ("0-9", "practice"), ("Q", "quit")]
     } else {
       [("Enter", "carry on"), ("Q", "end the run")]
     },

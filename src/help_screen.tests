@@ -15,13 +15,13 @@ test "the instructions give the rule, with each tile above the ones that replace
     "  ╭──L───╮╭─S─╮╭──L───╮╭──L───╮╭─S─╮╭──L───╮╭─S─╮╭──L───╮",
     "",
     "Hop it with L and S, ahead of a tide that keeps speeding up.",
-    "A wrong key costs a life.",
+    "A wrong key costs a life. Or practice any scale, with no tide.",
     "",
     "Space or ↑ shifts up, so that one tap hops a whole group, and",
     "B or ↓ shifts back down. The higher you go, the less you see,",
     "until you have to work out each tile from the group above it.",
     "",
-    "Enter start   Q quit",
+    "Enter start   0-9 practice   Q quit",
   ]
 }
 

@@ -48,11 +48,16 @@ pub fn letters_from_highlight(frame: Frame) -> Text {
 // A key that the last line names: what the terminal sends for it, and what it's said to do.
 pub data NamedKey { typed: Text, action: Text }
 
+// A range such as 0-9 names each of its digits.
 pub fn named_keys(screen: Str) -> List<NamedKey> {
   last_line = screen.trim().cut_last('\n').1 else panic("there's only one line")
-  last_line.trim().split_text("   ").map(entry => {
+  last_line.trim().split_text("   ").list().flat_map(entry => {
     (name, some(action)) = entry.cut(' ') else panic("{entry} has no action")
-    NamedKey { typed: name.replace("Enter", "\r").replace("Space", " "), action }
+    if name == "0-9" {
+      return List.filled_by(10, digit => NamedKey { typed: "{digit}", action })
+    }
+
+    [NamedKey { typed: name.replace("Enter", "\r").replace("Space", " "), action }]
   })
 }
 

@@ -16,7 +16,7 @@ pub fn draw(edit frame: Frame, app: App, ending: Ending) {
   total_row = table_row + app.run.distance_by_scale.size + 2
   (hops, stumbles) = (app.run.hops_by_scale.sum(), app.run.stumbles_by_scale.sum())
   frame.put(0, total_row, line_of_counts("Total", app.run.distance, hops, stumbles), ink.strong)
-  if app.earlier_best is some(best) {
+  if not app.run.is_practice() and app.earlier_best is some(best) {
     if app.run.distance > best {
       frame.put(0, total_row + 1, "A new best! The last was {best.with_commas()}.", ink.good)
     } else {
@@ -24,10 +24,12 @@ pub fn draw(edit frame: Frame, app: App, ending: Ending) {
     }
   }
 
-  ink.put_keys(edit frame, [("Enter", "run again"), ("Q", "quit")])
+  enter = if app.run.is_practice() { "run" } else { "run again" }
+  ink.put_keys(edit frame, [("Enter", enter), ("0-9", "practice"), ("Q", "quit")])
 }
 
 fn explain(run: Run, ending: Ending) -> Text {
+  if run.practice is some(practice) { return "You practiced from scale {practice.first_scale}." }
   match ending {
     :caught => "The tide caught you at scale {run.scale}."
     :out_of_lives => "That tile was {run.next_group().tile.name}, and that was your last life."

@@ -6,6 +6,7 @@ import ./help_screen
 import ./path { Tile }
 import ./play_screen
 import ./results_screen
+import ./run { Scale }
 
 const frame_time = 33ms
 
@@ -14,7 +15,7 @@ const min_stage_columns = 64
 const max_stage_columns = 78
 const stage_rows = 19
 
-type Command = hop(Tile) | shift_up | shift_down | pause | confirm | quit
+type Command = hop(Tile) | shift_up | shift_down | pause | confirm | practice(Scale) | quit
 
 table command_for(key: Key) -> Command? {
   :char('l') or :char('L')          => :hop(:long)
@@ -24,8 +25,11 @@ table command_for(key: Key) -> Command? {
   :char('p') or :char('P')          => :pause
   :enter                            => :confirm
   :char('q') or :char('Q')          => :quit
+  :char(other)                      => practice_for(other)
   else                              => none
 }
+
+fn practice_for(key: Char) -> Command? { :practice(try Scale.of(try key.to_digit(10))) }
 
 // This runs several times for each key or timer, so the state changes only inside a handler.
 pub fn show(edit app: App, uptime: Duration) {
@@ -75,7 +79,8 @@ fn obey(edit app: App, command: Command) {
     :shift_down => app.shift_down()
     :pause => if app.is_paused { app.carry_on() } else { app.pause() }
     :confirm => app.carry_on()
-    :quit => if app.can_quit() { ui.quit() } else { app.give_up() }
+    :practice(scale) => app.start_practice(scale)
+    :quit => if app.can_leave() { ui.quit() } else { app.give_up() }
   }
 }
 

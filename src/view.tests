@@ -85,7 +85,7 @@ test "the results show the tiles, hops and stumbles at each scale" {
     "8 0 0 0",
     "9 0 0 0",
     "Total 13 11 0",
-    "Enter run again Q quit",
+    "Enter run again 0-9 practice Q quit",
   ]
 }
 
@@ -476,12 +476,20 @@ fn Game.expect_effect_of(edit self, key: reading.NamedKey) {
   match key.action {
     "quit" => return
     "end" | "end the run" => {
-      expect screen.contains("You stopped at scale {expected.scale}.")
+      expect screen.contains(match expected.practice {
+        some(practice) => "You practiced from scale {practice.first_scale}."
+        none => "You stopped at scale {expected.scale}."
+      })
+
       expected.give_up()
     }
     "pause" => expect screen.contains("Replace each long tile")
     "start" | "carry on" => expect screen.contains("Lives")
-    "run again" => expected = Run.new()
+    "run" | "run again" => expected = Run.new()
+    "practice" => {
+      expect screen.contains("Distance 0 ") and screen.contains("[{key.typed}]")
+      expected = Run.new_practice(key.typed.to_int() else panic("that isn't a digit"))
+    }
     "long" => expected.hop(:long)
     "short" => expected.hop(:short)
     "up" => expected.shift_up()
@@ -528,5 +536,67 @@ test "on every screen, each key that the last line names does what that line say
       var trial = copy game
       trial.expect_effect_of(key)
     }
+
+    screen = game.screen()
+    expect screen.contains("0-9 practice") == screen.contains("Q quit")
+    if not screen.contains("Q quit") { expect game.press("0123456789") == screen }
   }
+}
+
+test "a digit does nothing in a run or its pause, or just after the tide" {
+  var game = Game.new((64, 19))
+  screen = game.press("l5p5\r")
+  expect screen.contains("Distance 1 ") and screen.contains("[0]") and screen.contains("Lives")
+  results = game.wait(5s)
+  _ = game.wait(599ms)
+  expect results.contains("The tide caught you") and game.press("5") == results
+  _ = game.wait(1ms)
+  expect game.press("5").contains("[5]") and game.app.run == Run.new_practice(5)
+}
+
+test "a practice that's paused before its first hop can be gone back to, or swapped for another" {
+  var game = Game.launch((64, 19))
+  expect game.press("3p").ends_with("Q quit")
+  expect game.press("\r").contains("[3]") and game.app.run.is_practice()
+  screen = game.press("p5s")
+  expect screen.contains("Distance 8 ") and screen.contains("[5]")
+  results = game.freeze(2s, "q7", are_keys_late: each(false, true))
+  expect results.contains("You practiced from scale 5.")
+  expect reading.counts(results, "Total") == [8, 1, 0]
+}
+
+test "a run that's left by a digit counts toward the best, and a practice doesn't" {
+  var game = Game.launch((64, 19))
+  _ = game.press("\rlsllslslq")
+  results = game.press("8lslq")
+  expect reading.counts(results, "Total") == [144, 3, 0]
+  expect not results.contains("best") and not results.contains("Speed")
+  expect results.ends_with("\nEnter run   0-9 practice   Q quit")
+  screen = game.press("\r")
+  expect screen.contains("Distance 0 ") and screen.contains("[0]") and screen.contains("♥♥♥♥♥")
+  expect game.press(" ") == screen
+  expect total(game.press("lsq")) == "Total 2 2 0 Your best is 8."
+}
+
+type Keys = List<u8> where it.size <= 40
+
+test "whatever is done in a practice, the next run and its results are as if it hadn't been" (
+  earlier_run: u8,
+  scale: Scale,
+  keys: Keys,
+) {
+  var game = Game.launch((64, 19))
+  _ = game.press(["", "\rq", "\rsq", "\rlsllslslq"][earlier_run % 4])
+  var unpracticed = copy game
+  _ = game.press("{scale}")
+  for key in keys {
+    _ = game.press(["l", "s", "l", "s", " ", "b", "p\r", "q{key % 10}"][key % 8])
+    _ = game.wait(250ms)
+    _ = unpracticed.wait(250ms)
+  }
+
+  _ = game.press("q")
+  for key in "\r lsllslsl lq".chars { expect game.press("{key}") == unpracticed.press("{key}") }
+
+  expect game.app.run == unpracticed.app.run
 }
