@@ -32,6 +32,13 @@ pub fn Game.at(scale: Scale, size: (Int, Int) = (80, 24)) -> Game {
   game
 }
 
+// Returns a game whose player has just chosen to practice at this scale.
+pub fn Game.practicing(scale: Scale, size: (Int, Int) = (64, 19)) -> Game {
+  var game = Game.launch(size)
+  _ = game.press("{scale}")
+  game
+}
+
 pub fn Game.frame(edit self) -> Frame {
   edit app = @app
   @session.render((edit provider) => with ui.View = edit provider {
@@ -82,6 +89,12 @@ pub fn Game.freeze(edit self, time: Duration, keys: Str = "", are_keys_late: Boo
   if keys.is_empty() and time > 1s { screen = @wait(33ms) }
   @session.advance(1ms)
   screen
+}
+
+// Presses the wrong key, and returns the screen once the daze has worn off.
+pub fn Game.stumble(edit self) -> Text {
+  _ = @press(if @app.run.next_group().tile is :long { "s" } else { "l" })
+  @wait(700ms)
 }
 
 // Presses the right key, and returns the screen once the path has stopped sliding.

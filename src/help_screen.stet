@@ -7,6 +7,17 @@ import ./sight
 
 const sample_row = 5
 const sample_scale = 4
+const hopping_row = sample_row + sample_scale + 2
+
+const about_runs = [
+  "Hop it with L and S, ahead of a tide that keeps speeding up.",
+  "A wrong key costs a life. Or practice any scale, with no tide.",
+]
+
+const about_practice = [
+  "Hop it with L and S. This is practice, so take your time.",
+  "A wrong key only breaks your streak.",
+]
 
 pub fn draw(edit frame: Frame, run: Run) {
   is_fresh = run.status is :ready
@@ -18,10 +29,8 @@ pub fn draw(edit frame: Frame, run: Run) {
   ])
 
   draw_sample(edit frame)
-  put_lines(edit frame, sample_row + sample_scale + 2, [
-    "Hop it with L and S, ahead of a tide that keeps speeding up.",
-    "A wrong key costs a life. Or practice any scale, with no tide.",
-    "",
+  put_lines(edit frame, hopping_row, if run.is_practice() { about_practice } else { about_runs })
+  put_lines(edit frame, hopping_row + 3, [
     "Space or ↑ shifts up, so that one tap hops a whole group, and",
     "B or ↓ shifts back down. The higher you go, the less you see,",
     "until you have to work out each tile from the group above it.",
@@ -32,7 +41,10 @@ pub fn draw(edit frame: Frame, run: Run) {
     if is_fresh {
       [("Enter", "start"), ("0-9", "practice"), ("Q", "quit")]
     } else {
-      [("Enter", "carry on"), ("Q", "end the run")]
+      [
+        ("Enter", "carry on"),
+        ("Q", if run.is_practice() { "end the practice" } else { "end the run" }),
+      ]
     },
   )
 }

@@ -31,3 +31,18 @@ test "a pause shows nothing of the path that the instructions at the start don't
   expect paused.lines()[1..18] == start.lines()[1..18]
   expect paused.ends_with("\nEnter carry on   Q end the run")
 }
+
+test "a practice's pause hides the path too, and says nothing of the tide or lives" {
+  var fresh = Game.launch((64, 19)), game = Game.practicing(each(0..=9))
+  has_hopped = each(false, true)
+  if has_hopped { _ = game.hop() }
+  (start, paused) = (fresh.screen(), game.press("p"))
+  expect paused.lines()[1..11] == start.lines()[1..11]
+  expect paused.lines()[11..13] == [
+    "Hop it with L and S. This is practice, so take your time.",
+    "A wrong key only breaks your streak.",
+  ]
+  expect paused.lines()[13..18] == start.lines()[13..18]
+  expect paused.lines()[18]
+    == if has_hopped { "Enter carry on   Q end the practice" } else { start.lines()[18] }
+}

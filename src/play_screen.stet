@@ -1,4 +1,4 @@
-// The screen during a run: the scene, and the numbers and advice around it.
+// The screen during a run or a practice: the scene, and the numbers and advice around it.
 import extra/tui { Frame, Style }
 import ./app { App }
 import ./ink
@@ -33,9 +33,15 @@ pub fn draw(edit frame: Frame, app: App) {
 
 fn draw_header(edit frame: Frame, run: Run) {
   frame.put(0, 0, ink.title, ink.faint)
+  frame.put(0, 1, "Distance {run.distance.with_commas()}", ink.strong)
+  if run.practice is some(practice) {
+    ink.put_right(edit frame, 0, "Practice", ink.good)
+    ink.put_right(edit frame, 1, "In a row {practice.streak.with_commas()}", ink.plain)
+    return
+  }
+
   hearts = "♥".repeat(run.lives) + "·".repeat(starting_lives - run.lives)
   ink.put_right(edit frame, 0, "Lives {hearts}", Style { color: :red })
-  frame.put(0, 1, "Distance {run.distance.with_commas()}", ink.strong)
   taps = pace.taps_per_second(run.scale, run.distance)
   style = if taps >= hurried_taps_per_second { ink.danger } else { ink.plain }
   ink.put_right(edit frame, 1, "Pace {taps.to_fixed(1)} taps a second", style)
@@ -67,10 +73,12 @@ fn advice(run: Run) -> (Text, Style) {
   next = run.next_group().tile
   above = run.scale + 1
   match run.status {
-    :ready => ("The tide waits for your first hop.", ink.plain)
+    :ready if not run.is_practice() => ("The tide waits for your first hop.", ink.plain)
     :dazed(_) => ("You stumbled! That tile is {next.name}.", ink.danger)
     :stumbled => ("That tile is {next.name}. Press {next.letter} to go on.", ink.strong)
     _ if run.is_shift_waiting => ("Shifting up at the end of this group.", ink.good)
+    _ if run.is_practice() and run.can_shift_up() => ("Space shifts up to scale {above}.", ink.good)
+    _ if run.is_practice() => ("This is the top scale.", ink.faint)
     _ if run.can_shift_up() => {
       taps = pace.taps_per_second(above, run.distance).to_fixed(1)
       ("Space shifts up to scale {above}, at {taps} taps a second.", ink.good)
@@ -85,7 +93,7 @@ fn draw_scales(edit frame: Frame, row: Int, run: Run) {
   for scale in 0..=top_scale {
     if scale == run.scale {
       frame.append("[{scale}]", ink.strong)
-    } else if pace.is_open(scale, run.distance) {
+    } else if run.is_open(scale) {
       frame.append(" {scale} ", if scale > run.scale { ink.good } else { ink.faint })
     } else {
       frame.append(" · ", ink.faint)

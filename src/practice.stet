@@ -6,9 +6,21 @@ import ./run { Scale }
 pub type Practice {
   // The scale that the player chose, which shifts don't change.
   pub readonly first_scale: Scale,
+  // The hops since the last stumble, or since the start.
+  pub readonly streak: Size = 0,
+  pub readonly longest_streak: Size = 0,
 }
+  claim @streak <= @longest_streak
+  claim every method { @longest_streak == max(old @longest_streak, @streak) }
 
 pub fn Practice.new(first_scale: Scale) -> Practice { Practice { first_scale } }
+
+pub fn Practice.count_hop(edit self) {
+  @streak += 1
+  @longest_streak = max(@longest_streak, @streak)
+}
+
+pub fn Practice.count_stumble(edit self) { @streak = 0 }
 
 // Returns the scale's first boundary at or after the distance where it opens in a run.
 pub fn starting_position(scale: Scale) -> Size {

@@ -5,6 +5,12 @@ pub fn line_with(screen: Str, text: Str) -> Text {
   screen.lines().first_where(line => line.contains(text)) else panic("no {text} in\n{screen}")
 }
 
+// True if the screen has a word about the tide, the pace or lives, or draws a wave or a heart.
+pub fn has_tide_pace_or_lives(screen: Str) -> Bool {
+  text = screen.replace("Space", "").lower_ascii()
+  ["tide", "pace", "taps", "life", "lives", "≈", "~", "♥"].any(sign => text.contains(sign))
+}
+
 // Returns the numbers in the row of the results that has this label: tiles, hops and stumbles.
 pub fn counts(results: Str, label: Str) -> List<Int> {
   row = results.lines().first_where(line => line.trim().starts_with("{label} "))

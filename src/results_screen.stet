@@ -16,7 +16,9 @@ pub fn draw(edit frame: Frame, app: App, ending: Ending) {
   total_row = table_row + app.run.distance_by_scale.size + 2
   (hops, stumbles) = (app.run.hops_by_scale.sum(), app.run.stumbles_by_scale.sum())
   frame.put(0, total_row, line_of_counts("Total", app.run.distance, hops, stumbles), ink.strong)
-  if not app.run.is_practice() and app.earlier_best is some(best) {
+  if app.run.practice is some(practice) {
+    frame.put(0, total_row + 1, "Most in a row: {practice.longest_streak.with_commas()}", ink.plain)
+  } else if app.earlier_best is some(best) {
     if app.run.distance > best {
       frame.put(0, total_row + 1, "A new best! The last was {best.with_commas()}.", ink.good)
     } else {

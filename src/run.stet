@@ -93,6 +93,18 @@ pub type Run {
             }
     }
   }
+  // **In a row.** A hop adds one to the streak, a stumble ends it, and nothing else changes it.
+  claim every method {
+    if @practice is some(after) and old @practice is some(before) {
+      after.longest_streak == max(before.longest_streak, after.streak)
+        and after.streak
+          == if @status is :dazed(_) and old @status is :ready | :hopping {
+            0
+          } else {
+            before.streak + if @distance > old @distance { 1 } else { 0 }
+          }
+    }
+  }
   // The results of a run that's over are final.
   claim every method {
     if old @status is :over(_) { self == old self }
@@ -187,12 +199,13 @@ pub fn Run.hop(edit self, key: Tile) {
     @position = group.end
     @lead = min(@lead + pace.time_to_cover(group), max_lead)
     @status = :hopping
+    if edit @practice is some(practice) { practice.count_hop() }
 
     // A shift only ever waits for a short group, which is the last in the group above it.
     if @is_shift_waiting { (@scale, @is_shift_waiting) = (@scale + 1, false) }
   } else if @status is not :stumbled {
     @stumbles_by_scale[@scale] += 1
-    if not @is_practice() { @lives -= 1 }
+    if edit @practice is some(practice) { practice.count_stumble() } else { @lives -= 1 }
     @status = if @lives == 0 { :over(:out_of_lives) } else { :dazed(daze_time) }
   }
 }

@@ -43,7 +43,7 @@ pub fn draw(columns: Int, run: Run, last_hop: Hop?, now: Duration) -> Frame {
   draw_guide(edit strip, run, boundary + slide)
   draw_tiles(edit strip, run, boundary + slide)
   draw_beneath(edit strip, run, boundary + slide)
-  draw_tide(edit strip, player_column, run.lead, now)
+  if not run.is_practice() { draw_tide(edit strip, player_column, run.lead, now) }
   draw_player(edit strip, player_column, run, slide > 0)
 
   var frame = Frame.new((columns, height))

@@ -475,7 +475,7 @@ fn Game.expect_effect_of(edit self, key: reading.NamedKey) {
   expect @session.has_quit() == (key.action == "quit")
   match key.action {
     "quit" => return
-    "end" | "end the run" => {
+    "end" | "end the run" | "end the practice" => {
       expect screen.contains(match expected.practice {
         some(practice) => "You practiced from scale {practice.first_scale}."
         none => "You stopped at scale {expected.scale}."
@@ -484,7 +484,8 @@ fn Game.expect_effect_of(edit self, key: reading.NamedKey) {
       expected.give_up()
     }
     "pause" => expect screen.contains("Replace each long tile")
-    "start" | "carry on" => expect screen.contains("Lives")
+    "start" | "carry on" =>
+      expect screen.contains(if expected.is_practice() { "In a row" } else { "Lives" })
     "run" | "run again" => expected = Run.new()
     "practice" => {
       expect screen.contains("Distance 0 ") and screen.contains("[{key.typed}]")

@@ -1,0 +1,163 @@
+// These tests play a practice by its keys, and read the screen.
+import ./game { Game }
+import ./model
+import ./reading
+
+fn has_header(screen: Str, distance: Int, streak: Int) -> Bool {
+  lines = screen.lines()
+  lines[0].ends_with(" Practice")
+    and lines[1].starts_with("Distance {distance.with_commas()} ")
+    and lines[1].ends_with(" In a row {streak}")
+}
+
+test "a stumble ends the streak, and counts once" {
+  var game = Game.practicing(7)
+  expect has_header(game.press("sl"), 55, 2)
+  expect has_header(game.press("l"), 55, 0)
+  stumbled = game.wait(700ms)
+  expect game.press("l") == stumbled and game.wait(700ms) == stumbled
+  expect has_header(game.press("s"), 76, 1)
+  results = game.press("lq")
+  expect results.lines()[1] == "You practiced from scale 7."
+  expect results.contains("Most in a row: 2")
+  expect reading.counts(results, "7") == [110, 4, 1]
+  expect reading.counts(results, "Total") == [110, 4, 1]
+}
+
+test "a shift waits for a shared boundary, and doesn't break the streak" {
+  var game = Game.practicing(5)
+  waiting = game.press(" ")
+  expect waiting.contains("[5]") and waiting.contains("Shifting up at the end of this group.")
+  shifted = game.press("s")
+  expect has_header(shifted, 8, 1) and shifted.contains("[6]")
+  expect has_header(game.press("l"), 29, 2)
+  back = game.press("b")
+  expect has_header(back, 29, 2) and back.contains("[5]")
+  results = game.press("q")
+  expect results.lines()[1] == "You practiced from scale 5."
+  expect reading.counts(results, "5") == [8, 1, 0] and reading.counts(results, "6") == [21, 1, 0]
+  expect reading.counts(results, "Total") == [29, 2, 0]
+}
+
+test "six stumbles and standing still don't end a practice" {
+  var game = Game.practicing(9)
+  first = game.screen()
+  expect first.contains("This is the top scale.") and game.press(" ") == first
+  for keys in ["ls", "sl", "ls", "sl", "sl", "ls"] {
+    _ = game.press(keys[..1])
+    _ = game.wait(700ms)
+    _ = game.press(keys[1..])
+  }
+
+  expect has_header(game.wait(10s), 432, 1)
+  results = game.press("q")
+  expect reading.counts(results, "Total") == [432, 6, 6] and results.contains("Most in a row: 1")
+}
+
+test "every scale is open, and the advice says what Space will do" {
+  var game = Game.practicing(0), screen = game.screen()
+  for scale in 0..=9 {
+    marks = List.filled_by(10, other => if other == scale { "[{other}]" } else { " {other} " })
+    expect screen.contains("Scales {marks.join("")}")
+    expect screen.lines()[14]
+      == if scale < 9 { "Space shifts up to scale {scale + 1}." } else { "This is the top scale." }
+    screen = game.press(" ")
+  }
+}
+
+// What a practice should come to, from the ticket's words. It calls none of the game's code.
+type Model {
+  position: Int,
+  scale: Int,
+  is_shift_waiting: Bool = false,
+  has_stumbled: Bool = false,
+  streak: Int = 0,
+  longest_streak: Int = 0,
+  tiles: List<Int> = List.filled(10, 0),
+  hops: List<Int> = List.filled(10, 0),
+  stumbles: List<Int> = List.filled(10, 0),
+}
+
+fn Model.right_key(self) -> Text { model.letters_from(@scale, @position, 1) }
+
+fn Model.hop(edit self) {
+  size = model.replace_letters(@right_key(), @scale).size
+  @position += size
+  @tiles[@scale] += size
+  @hops[@scale] += 1
+  @streak += 1
+  @longest_streak = max(@longest_streak, @streak)
+  @has_stumbled = false
+  @shift_if_shared()
+}
+
+fn Model.shift_if_shared(edit self) {
+  if @is_shift_waiting and model.standing(@scale, 1, @position).hopped == 0 {
+    (@scale, @is_shift_waiting) = (@scale + 1, false)
+  }
+}
+
+type Step = right_keys(u8) | wrong_key | up | down | wait(u8) | pause(u8) | freeze(u8)
+type Steps = List<Step> where it.size <= 30
+
+fn Model.follow(edit self, step: Step, edit game: Game) {
+  match step {
+    :right_keys(count) => for _ in 0..Int(count) % 4 {
+      _ = game.press(@right_key())
+      @hop()
+    }
+    :wrong_key => {
+      _ = game.press(if @right_key() == "L" { "s" } else { "l" })
+      _ = game.wait(700ms)
+      if not @has_stumbled { @stumbles[@scale] += 1 }
+      (@has_stumbled, @streak) = (true, 0)
+    }
+    :up => {
+      _ = game.press(" ")
+      if not @has_stumbled and @scale < 9 { @is_shift_waiting = true }
+      @shift_if_shared()
+    }
+    :down => {
+      _ = game.press("b")
+      if @has_stumbled { return }
+      if @is_shift_waiting { @is_shift_waiting = false } else { @scale = max(@scale - 1, 0) }
+    }
+    :wait(time) => _ = game.wait(30ms * Int(time))
+    :pause(time) => {
+      expect not reading.has_tide_pace_or_lives(game.press("pls b"))
+      _ = game.wait(10ms * Int(time))
+      _ = game.press("\r")
+    }
+    :freeze(time) => {
+      screen = game.freeze(1001ms + 1s * Int(time), "ls b7")
+      expect screen.contains("Replace each long") and not reading.has_tide_pace_or_lives(screen)
+      _ = game.press("\r")
+    }
+  }
+}
+
+test "any practice agrees with the model, and shows no tide, pace or lives" (
+  scale: Scale,
+  steps: Steps,
+) {
+  var game = Game.practicing(scale)
+  var expected = Model { position: model.practice_start(scale), scale }
+  for step in steps {
+    expected.follow(step, edit game)
+    screen = game.screen()
+    expect has_header(screen, expected.tiles.sum(), expected.streak)
+    expect screen.contains("[{expected.scale}]") and not reading.has_tide_pace_or_lives(screen)
+    expect reading.next_key(screen) == expected.right_key()
+  }
+
+  results = game.press("q")
+  expect results.lines()[1] == "You practiced from scale {scale}."
+  for row in 0..=9 {
+    expect reading.counts(results, "{row}")
+      == [expected.tiles[row], expected.hops[row], expected.stumbles[row]]
+  }
+
+  expect reading.counts(results, "Total")
+    == [expected.tiles.sum(), expected.hops.sum(), expected.stumbles.sum()]
+  expect results.lines()[16] == "Most in a row: {expected.longest_streak}"
+}
