@@ -65,6 +65,44 @@ test "every scale is open, and the advice says what Space will do" {
   }
 }
 
+test "the speed runs from the first hop to the last, and leaves out whatever paused the game" {
+  var game = Game.practicing(0)
+  _ = game.wait(3s)
+  _ = game.press("l")
+  _ = game.wait(2s)
+  _ = game.press("s")
+  match each("P", "Ctrl-Z", "freeze", "small terminal") {
+    "P" => _ = game.press("p")
+    "Ctrl-Z" => _ = game.press("\x1a")
+    "freeze" => _ = game.freeze(10s)
+    else => {
+      game.session.resize((50, 19))
+      _ = game.screen()  // A Session takes in the new size only when it renders.
+    }
+  }
+
+  _ = game.wait(10s)
+  game.session.resize((64, 19))
+  _ = game.screen()
+  _ = game.press("\r")
+  _ = game.wait(2s)
+  _ = game.press("l")
+  _ = game.wait(3s)
+  expect game.press("q").contains("Speed: 0.5 taps a second")
+}
+
+test "the speed is left out under a second, and a freeze of up to a second counts toward it" {
+  (time, line) =
+    each((999ms, "Most in a row: 4"), (1s, "Most in a row: 4   Speed: 3.0 taps a second"))
+
+  var game = Game.practicing(0)
+  _ = game.press("lsl")
+  _ = game.freeze(time - 1ms)  // This returns a millisecond after the freeze.
+  _ = game.press("l")
+  _ = game.wait(2s)
+  expect game.press("q").lines()[16] == line
+}
+
 // What a practice should come to, from the ticket's words. It calls none of the game's code.
 type Model {
   position: Int,
@@ -73,6 +111,9 @@ type Model {
   has_stumbled: Bool = false,
   streak: Int = 0,
   longest_streak: Int = 0,
+  // This stands still in a pause or a freeze.
+  clock: Duration = 0s,
+  hop_times: List<Duration> = [],
   tiles: List<Int> = List.filled(10, 0),
   hops: List<Int> = List.filled(10, 0),
   stumbles: List<Int> = List.filled(10, 0),
@@ -85,6 +126,7 @@ fn Model.hop(edit self) {
   @position += size
   @tiles[@scale] += size
   @hops[@scale] += 1
+  @hop_times.push(@clock)
   @streak += 1
   @longest_streak = max(@longest_streak, @streak)
   @has_stumbled = false
@@ -95,6 +137,12 @@ fn Model.shift_if_shared(edit self) {
   if @is_shift_waiting and model.standing(@scale, 1, @position).hopped == 0 {
     (@scale, @is_shift_waiting) = (@scale + 1, false)
   }
+}
+
+fn Model.speed(self) -> Text {
+  time = (@hop_times.last() else 0s) - (@hop_times.first() else 0s)
+  if time < 1s { return "" }
+  "   Speed: {(F64(@hop_times.size - 1) / time.float_seconds()).to_fixed(1)} taps a second"
 }
 
 type Step = right_keys(u8) | wrong_key | up | down | wait(u8) | pause(u8) | freeze(u8)
@@ -109,6 +157,7 @@ fn Model.follow(edit self, step: Step, edit game: Game) {
     :wrong_key => {
       _ = game.press(if @right_key() == "L" { "s" } else { "l" })
       _ = game.wait(700ms)
+      @clock += 700ms
       if not @has_stumbled { @stumbles[@scale] += 1 }
       (@has_stumbled, @streak) = (true, 0)
     }
@@ -122,7 +171,10 @@ fn Model.follow(edit self, step: Step, edit game: Game) {
       if @has_stumbled { return }
       if @is_shift_waiting { @is_shift_waiting = false } else { @scale = max(@scale - 1, 0) }
     }
-    :wait(time) => _ = game.wait(30ms * Int(time))
+    :wait(time) => {
+      _ = game.wait(30ms * Int(time))
+      @clock += 30ms * Int(time)
+    }
     :pause(time) => {
       expect not reading.has_tide_pace_or_lives(game.press("pls b"))
       _ = game.wait(10ms * Int(time))
@@ -159,5 +211,5 @@ test "any practice agrees with the model, and shows no tide, pace or lives" (
 
   expect reading.counts(results, "Total")
     == [expected.tiles.sum(), expected.hops.sum(), expected.stumbles.sum()]
-  expect results.lines()[16] == "Most in a row: {expected.longest_streak}"
+  expect results.lines()[16] == "Most in a row: {expected.longest_streak}{expected.speed()}"
 }

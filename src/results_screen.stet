@@ -18,6 +18,9 @@ pub fn draw(edit frame: Frame, app: App, ending: Ending) {
   frame.put(0, total_row, line_of_counts("Total", app.run.distance, hops, stumbles), ink.strong)
   if app.run.practice is some(practice) {
     frame.put(0, total_row + 1, "Most in a row: {practice.longest_streak.with_commas()}", ink.plain)
+    if practice.taps_per_second(hops) is some(taps) {
+      frame.append("   Speed: {taps.to_fixed(1)} taps a second", ink.plain)
+    }
   } else if app.earlier_best is some(best) {
     if app.run.distance > best {
       frame.put(0, total_row + 1, "A new best! The last was {best.with_commas()}.", ink.good)

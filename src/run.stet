@@ -272,6 +272,7 @@ pub fn Run.pass_time(edit self, time: Duration) {
     else => @status == old @status
   }
 
+  if @status is not :over(_) and edit @practice is some(practice) { practice.pass_time(time) }
   match @status {
     :hopping if @is_practice() => {}
     :hopping if time < @lead => @lead -= time
