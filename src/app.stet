@@ -14,12 +14,14 @@ pub type App {
   // How long the program had been running at the latest event.
   pub readonly now: Duration = 0s,
   // How long the machine had been on by then. Unlike `now`, this counts the time that it slept.
-  // The first reading looks like a freeze, which does no harm, since the program starts paused.
   uptime: Duration = 0s,
   // This keeps up with `now` until the run is over, and is then the time when it ended.
   played_until: Duration = 0s,
-  // True from the end of a freeze that began during a run until the clock next moves. The keys that
-  // were typed in the freeze all arrive at that instant, before the player can see what any did.
+  // True from the end of a freeze until the clock next moves. The keys that were typed in the
+  // freeze all arrive at that instant, before the player can see what any did.
+  is_waking: Bool = false,
+  // True for the rest of that instant once a run has been paused or ended, by the freeze or by one
+  // of those keys.
   is_thawing: Bool = false,
   pub readonly last_hop: Hop? = none,
   // The longest of the runs before this one, since the program started. Practice isn't a run.
@@ -49,8 +51,14 @@ pub type App {
     }
   }
   // Only a freeze holds the keys back like that.
+  claim if @is_thawing { @is_waking }
   claim every method {
-    if @is_thawing and not old @is_thawing { @now - old @now > 1s or @uptime - old @uptime > 1s }
+    if @is_waking and not old @is_waking { @now - old @now > 1s or @uptime - old @uptime > 1s }
+  }
+  // **Nothing is lost unseen.** If a run is left in that instant, the keys behind are held back,
+  // and they stay so until the clock moves.
+  claim every method {
+    if @is_waking and (old @is_thawing or (old self).is_in_run()) { @is_thawing or @is_in_run() }
   }
   // The best run is never forgotten.
   claim every method { (@earlier_best else 0) >= (old @earlier_best else 0) }
@@ -59,7 +67,7 @@ pub type App {
     if old @run.practice is not none { @earlier_best == old @earlier_best }
   }
 
-pub fn App.new() -> App { App {} }
+pub fn App.new(uptime: Duration) -> App { App { uptime } }
 
 pub fn App.was_frozen_until(self, now: Duration, uptime: Duration) -> Bool {
   now - @now > longest_gap or uptime - @uptime > longest_gap
@@ -71,7 +79,8 @@ pub fn App.advance_to(edit self, now: Duration, uptime: Duration) {
   claim @now == now and @uptime == uptime
   claim if not is_freeze { @is_paused == old @is_paused }
   claim if is_freeze and old @run.status is not :ready | :over(_) { @is_thawing }
-  claim if not is_freeze and now > old @now { not @is_thawing }
+  claim if is_freeze { @is_waking }
+  claim if not is_freeze and now > old @now { not @is_waking and not @is_thawing }
   claim @run.distance == old @run.distance and @run.lives == old @run.lives
 
   // The tide gains just the time since the last event, so none of a pause is charged afterward.
@@ -85,10 +94,10 @@ pub fn App.advance_to(edit self, now: Duration, uptime: Duration) {
   }
 
   if @was_frozen_until(now, uptime) {
-    if @is_in_run() { @is_thawing = true }
+    @is_waking = true
     @pause()
   } else if now > @now {
-    @is_thawing = false
+    (@is_waking, @is_thawing) = (false, false)
   }
 
   if @run.status is not :over(_) { @played_until = now }
@@ -164,6 +173,7 @@ pub fn App.shift_down(edit self) {
 }
 
 pub fn App.give_up(edit self) {
+  @hold_back_keys()
   @run.give_up()
   @is_paused = false
 }
@@ -171,7 +181,13 @@ pub fn App.give_up(edit self) {
 pub fn App.pause(edit self) {
   claim @run == old @run and (@is_paused or @run.status is :over(_))
 
+  @hold_back_keys()
   @is_paused = @run.status is not :over(_)
+}
+
+// Keys that were typed in a freeze mustn't act on the screen that a run is about to leave for.
+fn App.hold_back_keys(edit self) {
+  if @is_waking and @is_in_run() { @is_thawing = true }
 }
 
 // A run counts toward the best as it's left, unless it ended before any hop or stumble.

@@ -10,7 +10,7 @@ const time_between_frames = 500ms
 pub data Game { app: App, session: ui.Session }
 
 pub fn Game.launch(size: (Int, Int)) -> Game {
-  Game { app: App.new(), session: ui.Session.new(size) }
+  Game { app: App.new(0s), session: ui.Session.new(size) }
 }
 
 // Returns a game that's past the instructions.

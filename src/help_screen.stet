@@ -16,7 +16,7 @@ const about_runs = [
 
 const about_practice = [
   "Hop it with L and S. This is practice, so take your time.",
-  "A wrong key only breaks your streak.",
+  "After a wrong key, you see how to work out the right one.",
 ]
 
 pub fn draw(edit frame: Frame, run: Run) {

@@ -40,7 +40,7 @@ test "a practice's pause hides the path too, and says nothing of the tide or liv
   expect paused.lines()[1..11] == start.lines()[1..11]
   expect paused.lines()[11..13] == [
     "Hop it with L and S. This is practice, so take your time.",
-    "A wrong key only breaks your streak.",
+    "After a wrong key, you see how to work out the right one.",
   ]
   expect paused.lines()[13..18] == start.lines()[13..18]
   expect paused.lines()[18]

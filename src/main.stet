@@ -40,7 +40,7 @@ fn run_on_screen(edit app: App) -> ui.Ending {
 
 fn main() -> u8 {
   _ = cli.read<Options>("neverpath") catch e { return cli.report(e) }
-  var app = App.new()
+  var app = App.new(uptime())
   ending = run_on_screen(edit app) catch e {
     return io.report(1, "neverpath: can't use the terminal: {e}")
   }

@@ -29,6 +29,15 @@ test "q quits from the instructions, or from the results of a run with no hops" 
   expect main() == 0 and Stdout.out.contains("You stopped at scale 0.") == has_results
 }
 
+test "the launch isn't a freeze, however long the machine has been on" {
+  run_as_written()
+  Process.time_asleep = 8h
+  Stdin.after(1ms, "\rlq5")
+  Stdin.after(1s, "q")
+  Stdin.after(2s, "q")
+  expect main() == 0 and Stdout.out.contains("Practice")
+}
+
 test "Ctrl-C isn't a success" {
   run_as_written()
   Stdin.after(1s, "\x03")

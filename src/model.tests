@@ -55,6 +55,18 @@ pub fn standing(scale: Int, height: Int, distance: Int) -> Standing {
   }
 }
 
+// Returns the working for a player at `scale`, from the group that's `height` scales above.
+pub fn working(scale: Int, height: Int, position: Int) -> Text {
+  List
+    .filled_by(height + 1, rounds => {
+      place = standing(scale + height - rounds, rounds, position)
+      letters = replace_letters(place.letter, rounds)
+      at = place.hopped
+      "{letters[..at]}[{letters[at..at + 1]}]{letters[at + 1..]}"
+    })
+    .join(" → ")
+}
+
 // The pace, as NOTES.md gives it.
 pub fn tiles_per_minute(distance: Int) -> Int {
   var root = 0

@@ -55,6 +55,19 @@ pub spec fn after_hops(scale: Int, start: Int, hops: Int) -> Int {
   place.start + size_of(place.tile, scale)
 }
 
+// Applies the replacement rule once.
+pub fn replace_tiles(tiles: [Tile]) -> List<Tile> {
+  claim result == replaced(tiles)
+
+  var next = List<Tile>()
+  for tile in tiles {
+    next.push(:long)
+    if tile is :long { next.push(:short) }
+  }
+
+  next
+}
+
 // Returns true if a group at this scale starts at this position.
 pub fn starts_group(scale: Size, position: Size) -> Bool {
   claim result == is_boundary(scale, position)

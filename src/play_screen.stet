@@ -6,6 +6,7 @@ import ./pace
 import ./run { Run, starting_lives, top_scale }
 import ./scene
 import ./sight
+import ./working
 
 const scene_row = 3
 const group_row = scene_row + scene.height + 1
@@ -19,6 +20,7 @@ pub fn draw(edit frame: Frame, app: App) {
   draw_guide_group(edit frame, app.run)
   (message, style) = advice(app.run)
   frame.put(0, group_row + 1, message, style)
+  draw_working(edit frame, group_row + 2, app.run)
   draw_scales(edit frame, group_row + 3, app.run)
   ink.put_right(edit frame, group_row + 3, "Rule  L → L S   S → L", ink.plain)
   ink.put_keys(edit frame, [
@@ -85,6 +87,18 @@ fn advice(run: Run) -> (Text, Style) {
     }
     _ if run.scale == top_scale => ("This is the top scale. Outrun the tide!", ink.faint)
     else => ("Scale {above} opens at a faster pace.", ink.faint)
+  }
+}
+
+fn draw_working(edit frame: Frame, row: Int, run: Run) {
+  frame.put(0, row, "", ink.plain)
+  for count, round in working.rounds(run) {
+    if count > 0 { frame.append(" → ", ink.faint) }
+    for index, tile in round.tiles {
+      is_marked = index == round.marked
+      letter: Text = if is_marked { "[{tile.letter}]" } else { tile.letter }
+      frame.append(letter, Style { ..ink.of_tile(tile), bold: is_marked })
+    }
   }
 }
 

@@ -81,6 +81,37 @@ test "a stumble shows the right letter on the path and in the group, and no furt
   expect letters_from_highlight(game.frame()) == model.letters_from(scale, distance, shown)
   expect line_with(screen, "from scale") == group_line(scale, distance, shown)
   expect screen.contains("That tile is {name}. Press {right} to go on.")
+  expect reading.working(dazed) is none and reading.working(screen) is none
+}
+
+test "the working is the rule's at every place in a group, and fits the narrowest terminal" {
+  scale: Scale = each(0..=9)
+  var game = Game.practicing(scale)
+  for _ in 0..hops_to_see_everything {
+    position = model.practice_start(scale) + game.app.run.distance
+    expect reading.working(game.stumble()) == model.working(scale, guide_heights[scale], position)
+    expect reading.working(game.hop()) is none
+  }
+}
+
+// Returns the scene, the line that spells out the group, and the working's. The scene is cut where
+// a run's tide has got to by the end of a hop.
+fn path_in_view(screen: Str) -> List<Text> {
+  lines = screen.lines()
+  lines[3..13].map(line => reading.from_column(line, 13)) + ["{lines[13]}", "{lines[15]}"]
+}
+
+test "a practice shows just what a run shows at the same place, apart from the working" {
+  scale: Scale = each(0..=9)
+  columns = each(64, 78)
+  var run = Game.at(scale, (columns, 19)), practice = Game.practicing(scale, (columns, 19))
+  expect practice.app.run.position == run.app.run.distance
+  for _ in 0..hops_to_see_everything {
+    expect path_in_view(practice.hop()) == path_in_view(run.hop())
+    var stumbled_practice = copy practice, stumbled_run = copy run
+    expect path_in_view(stumbled_practice.stumble())[..11]
+      == path_in_view(stumbled_run.stumble())[..11]
+  }
 }
 
 test "only the next key is highlighted, on the path and in the group" {

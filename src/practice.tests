@@ -10,13 +10,18 @@ fn has_header(screen: Str, distance: Int, streak: Int) -> Bool {
     and lines[1].ends_with(" In a row {streak}")
 }
 
-test "a stumble ends the streak, and counts once" {
+test "a stumble ends the streak, counts once, and shows the working until the right key" {
   var game = Game.practicing(7)
   expect has_header(game.press("sl"), 55, 2)
-  expect has_header(game.press("l"), 55, 0)
+  dazed = game.press("l")
   stumbled = game.wait(700ms)
+  for screen in [dazed, stumbled] {
+    expect has_header(screen, 55, 0)
+    expect reading.working(screen) == "[L] → [L]S → [L]SL → L[S]LLS"
+  }
+
   expect game.press("l") == stumbled and game.wait(700ms) == stumbled
-  expect has_header(game.press("s"), 76, 1)
+  expect has_header(game.press("s"), 76, 1) and reading.working(game.screen()) is none
   results = game.press("lq")
   expect results.lines()[1] == "You practiced from scale 7."
   expect results.contains("Most in a row: 2")
@@ -43,12 +48,15 @@ test "six stumbles and standing still don't end a practice" {
   var game = Game.practicing(9)
   first = game.screen()
   expect first.contains("This is the top scale.") and game.press(" ") == first
+  var workings = List<Text?>()
   for keys in ["ls", "sl", "ls", "sl", "sl", "ls"] {
     _ = game.press(keys[..1])
-    _ = game.wait(700ms)
+    workings.push(reading.working(game.wait(700ms)))
     _ = game.press(keys[1..])
   }
 
+  expect workings[0] == "[S] → [L] → [L]S → L[S]L → LS[L]LS → LSLL[S]LSL"
+  expect workings[5] == "[L] → [L]S → [L]SL → [L]SLLS → [L]SLLSLSL → L[S]LLSLSLLSLLS"
   expect has_header(game.wait(10s), 432, 1)
   results = game.press("q")
   expect reading.counts(results, "Total") == [432, 6, 6] and results.contains("Most in a row: 1")
@@ -176,7 +184,8 @@ fn Model.follow(edit self, step: Step, edit game: Game) {
       @clock += 30ms * Int(time)
     }
     :pause(time) => {
-      expect not reading.has_tide_pace_or_lives(game.press("pls b"))
+      screen = game.press("pls b")
+      expect reading.working(screen) is none and not reading.has_tide_pace_or_lives(screen)
       _ = game.wait(10ms * Int(time))
       _ = game.press("\r")
     }
@@ -200,6 +209,13 @@ test "any practice agrees with the model, and shows no tide, pace or lives" (
     expect has_header(screen, expected.tiles.sum(), expected.streak)
     expect screen.contains("[{expected.scale}]") and not reading.has_tide_pace_or_lives(screen)
     expect reading.next_key(screen) == expected.right_key()
+    height = max(expected.scale - 4, 1)
+    expect reading.working(screen)
+      == if expected.has_stumbled {
+        some(model.working(expected.scale, height, expected.position))
+      } else {
+        none
+      }
   }
 
   results = game.press("q")

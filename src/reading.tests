@@ -11,6 +11,13 @@ pub fn has_tide_pace_or_lives(screen: Str) -> Bool {
   ["tide", "pace", "taps", "life", "lives", "≈", "~", "♥"].any(sign => text.contains(sign))
 }
 
+// Returns the line that has the working, if there is one.
+pub fn working(screen: Str) -> Text? {
+  screen.lines()
+    .first_where(line => line.contains("[L]") or line.contains("[S]"))
+    .map(line => "{line.trim()}")
+}
+
 // Returns the numbers in the row of the results that has this label: tiles, hops and stumbles.
 pub fn counts(results: Str, label: Str) -> List<Int> {
   row = results.lines().first_where(line => line.trim().starts_with("{label} "))

@@ -53,8 +53,8 @@ test "the last stumble says which tile it was, whichever that is" {
 
 test "a stumble counts once, at the scale where the player stood" {
   var game = Game.new((64, 19))
-  _ = game.press("lsllslsl s")
-  _ = game.wait(700ms)
+  expect reading.working(game.press("lsllslsl s")) is none
+  expect reading.working(game.wait(700ms)) is none
   results = game.press("slsq")
   expect reading.counts(results, "0") == [8, 8, 0] and reading.counts(results, "1") == [3, 2, 1]
   expect reading.counts(results, "Total") == [11, 10, 1]

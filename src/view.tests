@@ -271,6 +271,23 @@ test "a Q that's typed in a freeze before the first hop does what the frozen scr
   if not quits { expect total(screen) == "Total 0 0 0 Your best is 8." }
 }
 
+test "a run or a practice that's begun and ended in a freeze keeps its results" {
+  var game = Game.launch((64, 19))
+  _ = game.press(each("", "\rlq", "5sq"))
+  (keys, counts) = each(("5sq", [8, 1, 0]), ("\rlsq", [2, 2, 0]))
+  results = game.freeze(2s, keys + each("7", "q", "\r"), are_keys_late: each(false, true))
+  expect not game.session.has_quit() and reading.counts(results, "Total") == counts
+  expect game.press("7").contains("[7]")
+}
+
+test "a digit that's typed in a freeze starts a practice only if the frozen screen offered one" {
+  (keys, scale) = each(("", 7), ("3p", 7), ("3q", 7), ("3", 3), ("3lp", 3), ("\r", 0))
+  var game = Game.launch((64, 19))
+  _ = game.press(keys)
+  _ = game.freeze(2s, each("7", "7p5"))
+  expect game.press("\r").contains("[{scale}]")
+}
+
 test "an Enter that's typed in a freeze carries on, and the hops behind it still do nothing" {
   var game = Game.new()
   _ = game.press("lsllslsl")
@@ -314,14 +331,13 @@ fn Press.keys(self) -> Text {
 
 test "while the terminal is too small, no key but Ctrl-C and no wait changes the game" (
   scale: Scale,
+  is_practice: Bool,
   state: u8,
   is_narrow: Bool,
   size: u8,
   presses: List<(Press, u8)>,
 ) {
-  var game = Game.at(scale)
-  _ = game.hop()
-  _ = game.press(keys_to_each_state(game)[state % 5])
+  var game = game_in_state(scale, is_practice, state, 0)
   before = game.app
   game.session.resize(if is_narrow { (Int(size) % 64, 24) } else { (80, Int(size) % 19) })
   _ = game.screen()
@@ -338,14 +354,15 @@ test "while the terminal is too small, no key but Ctrl-C and no wait changes the
   expect game.app.run == before.run and game.app.earlier_best == before.earlier_best
   expect screen.contains(match before.run.status {
     :ready => "Enter start"
-    :over(_) => "Enter run again"
+    :over(_) => if is_practice { "Enter run " } else { "Enter run again" }
     else => "Enter carry on"
   })
 }
 
-// Returns a game in any state that a player can reach by one of `keys_to_each_state` and a wait.
-fn game_in_state(scale: Scale, state: u8, wait: u8) -> Game {
-  var game = Game.at(scale)
+// Returns a run or a practice in any state that a player can reach by one of `keys_to_each_state`
+// and a wait.
+fn game_in_state(scale: Scale, is_practice: Bool, state: u8, wait: u8) -> Game {
+  var game = if is_practice { Game.practicing(scale) } else { Game.at(scale) }
   _ = game.hop()
   _ = game.press(keys_to_each_state(game)[state % 5])
   _ = game.wait(50ms * (Int(wait) % 110))
@@ -354,13 +371,14 @@ fn game_in_state(scale: Scale, state: u8, wait: u8) -> Game {
 
 test "after a freeze of over a second, the game is as if P had been pressed when it began" (
   scale: Scale,
+  is_practice: Bool,
   state: u8,
   wait: u8,
   extra_micros: u32,
   typed: List<u8>,
 ) {
   keys = typed.map(choice => ["l", "s", " ", "b", "x"][choice % 5]).join("")
-  var game = game_in_state(scale, state, wait), paused = copy game
+  var game = game_in_state(scale, is_practice, state, wait), paused = copy game
   run = copy game.app.run
   if not paused.app.is_paused { _ = paused.press("p") }
   expect game.freeze(1s + 1us * (1 + Int(extra_micros)), keys) == paused.screen()
@@ -369,13 +387,14 @@ test "after a freeze of over a second, the game is as if P had been pressed when
 
 test "whatever is typed in a freeze during a run, it costs nothing and leaves the run on the screen" (
   scale: Scale,
+  is_practice: Bool,
   state: u8,
   wait: u8,
   typed: List<u8>,
   are_keys_late: Bool,
 ) {
-  keys = typed.map(choice => ["l", "s", " ", "b", "p", "\r", "q", "x"][choice % 8]).join("")
-  var game = game_in_state(scale, state, wait)
+  keys = typed.map(choice => ["l", "s", " ", "b", "p", "\r", "q", "x", "7"][choice % 9]).join("")
+  var game = game_in_state(scale, is_practice, state, wait)
   if not game.screen().contains("Q end") { return }
   var expected = copy game.app.run, is_paused = true
   best = game.app.earlier_best
@@ -390,18 +409,25 @@ test "whatever is typed in a freeze during a run, it costs nothing and leaves th
   screen = game.freeze(2s, keys, are_keys_late)
   expect not game.session.has_quit() and game.app.run == expected and game.app.earlier_best == best
   expect screen.contains(
-    if keys.has('q') { "You stopped" } else if is_paused { "Replace each long" } else { "Lives" }
+    if keys.has('q') {
+      if expected.is_practice() { "You practiced" } else { "You stopped" }
+    } else if is_paused {
+      "Replace each long"
+    } else {
+      if expected.is_practice() { "In a row" } else { "Lives" }
+    }
   )
 }
 
 test "a freeze of up to a second is like standing still" (
   scale: Scale,
+  is_practice: Bool,
   state: u8,
   wait: u8,
   length: u8,
 ) {
   time = 50ms * (1 + Int(length) % 20)
-  var game = game_in_state(scale, state, wait), still = copy game
+  var game = game_in_state(scale, is_practice, state, wait), still = copy game
   expect game.freeze(time) == still.wait(time) and game.app.run == still.app.run
 }
 
@@ -447,7 +473,7 @@ test "results that come unasked stay for 0.6 seconds whatever is pressed, and th
 type Action = right_keys(u8) | key(u8) | wait(u8) | resize(u8, u8)
 
 test "any keys, waits and sizes leave a screen that agrees with the run" (actions: List<Action>) {
-  keys = ["l", "s", " ", "b", "p", "\r", "q", "x"]
+  keys = ["l", "s", " ", "b", "p", "\r", "q", "x", "0", "9"]
   var game = Game.new()
   for action in actions {
     match action {
@@ -460,7 +486,7 @@ test "any keys, waits and sizes leave a screen that agrees with the run" (action
     }
 
     screen = game.screen()
-    if screen.contains("Lives") {
+    if screen.contains("Lives") or screen.contains("In a row") {
       expect screen.contains("Distance {game.app.run.distance.with_commas()} ")
     }
 
