@@ -45,6 +45,8 @@ pub type App {
       @run.lead == old @run.lead
         and @run.lives == old @run.lives
         and @run.distance == old @run.distance
+        and @run.position == old @run.position
+        and @run.practice == old @run.practice
         and @run.scale == old @run.scale
         and @run.is_shift_waiting == old @run.is_shift_waiting
         and (@run.status == old @run.status or @run.status is :over(:gave_up))
@@ -56,9 +58,11 @@ pub type App {
     if @is_waking and not old @is_waking { @now - old @now > 1s or @uptime - old @uptime > 1s }
   }
   // **Nothing is lost unseen.** If a run is left in that instant, the keys behind are held back,
-  // and they stay so until the clock moves.
+  // and they stay so until the clock moves. After a last stumble, `has_just_lost` does that job.
   claim every method {
-    if @is_waking and (old @is_thawing or (old self).is_in_run()) { @is_thawing or @is_in_run() }
+    if @is_waking and (old @is_thawing or (old self).is_in_run()) {
+      @is_thawing or @is_in_run() or @run.status is :over(:out_of_lives)
+    }
   }
   // The best run is never forgotten.
   claim every method { (@earlier_best else 0) >= (old @earlier_best else 0) }
@@ -228,7 +232,7 @@ pub fn App.start_practice(edit self, scale: Scale) {
 }
 
 fn App.begin(edit self, take next: Run) {
-  require not @is_thawing
+  require not @is_thawing, next.status is :ready
 
   was_played = @run.distance > 0 or @run.lives < starting_lives
   if was_played and not @run.is_practice() {

@@ -44,6 +44,13 @@ pub fn rounds(run: Run) -> List<Round> {
   var round = Round { tiles: [path.group_at(top, run.position).tile], marked: 0 }
   var found: List<Round> = [round]
   for scale in reverse run.scale..top {
+    invariant found.size == top - scale + 1 and round == found[found.size - 1]
+    invariant found[0].tiles.size == 1
+    invariant every index in 1..found.size { follows(found[index - 1], found[index]) }
+    invariant every index, earlier in found {
+      marks(earlier, place_of(top - index, run.position).tile)
+    }
+
     round = next_round(round, path.group_at(scale, run.position).tile)
     found.push(round)
   }
@@ -53,6 +60,13 @@ pub fn rounds(run: Run) -> List<Round> {
 
 // Applies the rule, and moves the mark to this part of the marked tile.
 fn next_round(round: Round, part: Tile) -> Round {
+  require round.marked < round.tiles.size, part is :long or round.tiles[round.marked] is :long
+
+  claim follows(round, result) and marks(result, part)
+
+  spec (before, after) = (round.tiles[..round.marked], round.tiles[round.marked + 1..])
+  prove round.tiles[..round.marked + 1] == before + [round.tiles[round.marked]]
+  prove round.tiles == before + [round.tiles[round.marked]] + after
   first_part = path.replace_tiles(round.tiles[..round.marked]).size
   Round {
     tiles: path.replace_tiles(round.tiles),
