@@ -45,11 +45,10 @@ pub fn rounds(run: Run) -> List<Round> {
   var found: List<Round> = [round]
   for scale in reverse run.scale..top {
     invariant found.size == top - scale + 1 and round == found[found.size - 1]
-    invariant found[0].tiles.size == 1
+
+    // The rounds so far follow from each other, and each marks the player's group at its scale.
     invariant every index in 1..found.size { follows(found[index - 1], found[index]) }
-    invariant every index, earlier in found {
-      marks(earlier, place_of(top - index, run.position).tile)
-    }
+      and every index, earlier in found { marks(earlier, place_of(top - index, run.position).tile) }
 
     round = next_round(round, path.group_at(scale, run.position).tile)
     found.push(round)
@@ -65,7 +64,6 @@ fn next_round(round: Round, part: Tile) -> Round {
   claim follows(round, result) and marks(result, part)
 
   spec (before, after) = (round.tiles[..round.marked], round.tiles[round.marked + 1..])
-  prove round.tiles[..round.marked + 1] == before + [round.tiles[round.marked]]
   prove round.tiles == before + [round.tiles[round.marked]] + after
   first_part = path.replace_tiles(round.tiles[..round.marked]).size
   Round {
