@@ -1,6 +1,7 @@
 // Plays the built program, PROGRAM, on a terminal of its own. The first run goes through every
 // scale, and about forty times as far as a person could, with keys that come from the replacement
-// rule alone. The second is stopped from outside.
+// rule alone. The second is stopped from outside, and so is a practice that goes as far as the
+// first.
 import exec
 import net
 import settings
@@ -90,7 +91,21 @@ fn main() {
   player.wait_for("Paused")
   player.terminal.add("\rs".bytes)
   for text in ["Distance 10", "Lives ♥♥♥♥♥", "[1]"] { player.wait_for(text) }
-  player.terminal.add("qq".bytes)
+  player.terminal.add("q0{" ".repeat(top_scale)}".bytes)
+  player.distance = 0
+  player.hop(path, top_scale)
+  player.terminal.add("s".bytes)
+  player.wait_for("[L] → [L]S → [L]SL → [L]SLLS → [L]SLLSLSL → [L]SLLSLSLLSLLS")
+  player.freeze(child, "q7")
+  for text in [
+    "You practiced from scale 0.",
+    "Total    832,040   10,946         1",
+    "Most in a row: 10,946",
+  ] {
+    player.wait_for(text)
+  }
+
+  player.terminal.add("q".bytes)
 
   // Read to the end, since it can't end while the terminal's buffer is full.
   while tasks.limit_waits(10s, () => player.terminal.next()) is not none {}
