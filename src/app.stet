@@ -64,6 +64,9 @@ pub type App {
       @is_thawing or @is_in_run() or @run.status is :over(:out_of_lives)
     }
   }
+  claim every method {
+    if old @is_waking and not @is_waking { @now > old @now }
+  }
   // The best run is never forgotten.
   claim every method { (@earlier_best else 0) >= (old @earlier_best else 0) }
   // **Practice** never changes the best.

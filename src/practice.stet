@@ -17,7 +17,11 @@ pub type Practice {
   claim @streak <= @longest_streak
   claim every method { @longest_streak == max(old @longest_streak, @streak) }
 
-pub fn Practice.new(first_scale: Scale) -> Practice { Practice { first_scale } }
+pub fn Practice.new(first_scale: Scale) -> Practice {
+  claim result.first_scale == first_scale and result.longest_streak == 0
+
+  Practice { first_scale }
+}
 
 pub fn Practice.count_hop(edit self) {
   @streak += 1

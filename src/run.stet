@@ -50,6 +50,8 @@ pub type Run {
     @scale < top_scale and not is_boundary(@scale + 1, @position)
   }
   claim @distance_by_scale.sum() == @distance
+  // Hops and stumbles are counted from nothing.
+  claim if @status is :ready { @hops_by_scale.sum() == 0 and @stumbles_by_scale.sum() == 0 }
   // The distance is how far the player really went.
   claim if @practice is none { @position == @distance }
   claim every method { @position - old @position == @distance - old @distance }
