@@ -28,7 +28,8 @@ It needs a UTF-8 terminal of at least 64 by 19, and it saves nothing.
 | B or ↓ | Shifts down, or takes back a shift that's waiting |
 | P | Pauses, and shows the instructions |
 | Enter | Starts, carries on, or runs again |
-| Q | Ends the run and shows your distance at each scale. Quits from the results, and from the instructions before a run's first hop |
+| Q | Ends the run or the practice, and shows your tiles, hops and stumbles at each scale. Quits from the results, and from the instructions before the first hop |
+| 0 to 9 | Starts a practice at that scale, wherever Q would quit |
 
 A run ends when the tide catches you, or at your fifth stumble. You see six tiles ahead at scale 0,
 and one at scale 4. From scale 5 you see none, and work them out from the group in the top row. That
@@ -38,6 +39,17 @@ If the game doesn't get to run for more than one second at a stretch, as after `
 a laptop sleeps, the run comes back paused. The tide has gained nothing, and hops that you typed
 meanwhile don't count. A freeze of one second or less is ordinary time.
 
+## Practice
+A practice begins on the stretch where a run would first reach its scale. It has no tide and no
+lives, every scale is open, and it goes on until you press Q. It counts your hops in a row, and its
+results give your speed, so that you can tell whether you'd keep up in a run. It never counts toward
+your best.
+
+After a stumble, a practice shows the working, from the group in the top row down to your scale. The
+brackets follow the tile that you missed:
+
+    [L] → [L]S → [L]SL → L[S]LLS
+
 ## What's proved
 Of the path:
 - Every group, at every scale, covers exactly the tiles that its own letter turns into by the
@@ -45,7 +57,7 @@ Of the path:
 - The path never settles into a loop, of any length or from any point.
 - After a shift up, any two taps go as far as three or four did before it.
 
-Of a run:
+Of a run, and of a practice too, apart from the tide, the lives and the opening of scales:
 - The right key is the one that the rule gives. Unless the run is paused or over, you've only just
   stumbled, or you typed it in a freeze, it takes you over exactly one group and costs no life. A
   wrong key never moves you, and one stumble costs one life.
@@ -55,16 +67,30 @@ Of a run:
 - A shift up is accepted exactly when the pace has opened the next scale, unless you're recovering
   from a stumble, a shift is already waiting, the run is paused or over, or you typed it in a
   freeze. A scale that has opened stays open.
-- Each hop counts at the scale where it began, and the distances at each scale add up to the total.
-  Nothing changes them once the run is over.
+- Each hop and its tiles count at the scale where it began, and each stumble counts once, where you
+  stood. The distances at each scale add up to how far you went. Nothing changes any of them once
+  the run is over.
 - The pace rises with every tile, by the formula in NOTES.md. A hop gains the time that the pace
   takes to cover it, up to the greatest lead, and no hop brings the tide closer.
 - While the game is paused, no hop, shift or passing time changes the run.
 - A gap of more than a second between readings of the clock leaves the run just as it was, and
   paused unless it's over. A gap of a second or less never pauses it.
 - Once you've hopped, the keys that arrive at the instant when such a gap ends can't cost you lead,
-  a life, distance or a waiting shift, or replace your run with a new one. That the keys typed in a
-  freeze do arrive then, and that they can't quit, is only tested.
+  a life, distance or a waiting shift, or replace your run with a new run or a practice. That the
+  keys typed in a freeze do arrive then, and that they can't quit, is only tested.
+
+Of a practice:
+- It begins at its scale's first boundary where a run would have that scale open, with a distance
+  of 0. No scale is closed, and neither the tide nor a stumble can end it.
+- It starts only from the results, or from the instructions before any hop or stumble. A run that you
+  leave for it counts toward your best just as if you had run again.
+- It never changes your best, and the run after it begins just as the first one did.
+- A hop adds one to your streak, a stumble ends it, and nothing else changes it. The most in a row is
+  the longest that the streak has been.
+- There's a working only in a practice, from a stumble until the right key. It begins with the letter
+  of the top row's group, and each round is the one before it with the rule applied. Each marked
+  letter comes from the marked one before it, and the last is the right key. Putting it on the
+  screen, with its brackets, is only tested.
 
 Of what you may see:
 - At every scale, the letter of the larger group that you're in and your place in it give the right
@@ -83,14 +109,18 @@ play are checked at run time.
   each screen, and checks that every key there does what it says.
 - That a real freeze shows as a gap on the clock. test/run.stet stops the built program, but a
   laptop's sleep is only simulated.
+- A practice's speed. A test plays with stumbles, pauses and freezes, and compares the header and
+  the results with a plain model.
+- That a run or a practice that's both begun and ended in a freeze keeps its results on the screen.
 - That keys are ignored while the terminal is too small, and for a moment after you lose.
 - Everything that's drawn. Tests read the screen at every scale, and compare it with a plain model
   of the rule: the tiles ahead at each width from 64 to 80, how the rows line up, the line that
-  spells out your group, the reminder of the rule, the advice and the results. The game takes 78
-  columns at most, however wide the terminal is.
+  spells out your group, the reminder of the rule, the advice and the results. Others check that a
+  practice shows no tide, pace or lives, and nothing past a run's fog but the working. The game
+  takes 78 columns at most, however wide the terminal is.
 - The taps a second in the header. A test also taps a quarter faster and a quarter slower than that,
   to see that the tide agrees.
 - That the screen is enough to play by. One test plays every scale from its text alone, and
-  test/run.stet plays the built program for 832,040 tiles.
+  test/run.stet plays the built program for 832,040 tiles, in a run and in a practice.
 
 Of the colors, only the highlight on the next key and the warning on the pace are tested.
