@@ -1,10 +1,10 @@
 # Notes
 
 ## Open questions
-- Does a pause of a second or less count toward a practice's speed? "Pauses and freezes of over a
-  second don't" can be read either way. For now no pause counts, however short.
-- Is the pause a "screen during practice"? For now it is, so its instructions leave out the tide and
-  the lives.
+- What should a digit do partway through a group of the scale that it names? The ticket asks for a
+  shift "with one key", and its cases are all at shared boundaries, but rule 3 forbids shifting or
+  moving the player anywhere else. For now the shift waits, as one by Space does, and the player
+  hops on at their own scale. From scale 0 to scale 9, that can take 88 hops.
 
 ## Rules that must always hold
 These hold in a practice as well as in a run.
@@ -28,6 +28,8 @@ These hold in a practice as well as in a run.
 10. Practice never changes my best, or how a later run plays.
 11. The working is true: each round is the one before it with the rule applied, each bracketed letter
     comes from the bracketed one before it, and the last is the right key.
+12. A digit on the path never ends or restarts my practice, and never counts as a hop or a stumble.
+13. After a digit, the fog, the top row and the working are those of the scale that I'm at.
 
 ## Other rules
 - Distance counts the tiles of scale 0, and a long and a short each count as one.
@@ -43,7 +45,7 @@ These hold in a practice as well as in a run.
 - A stumble shows the tile that was missed. Hops are ignored for 0.6 seconds, and shifts until the
   right key. More wrong keys before then cost nothing.
 - A scale opens when the pace would cover 50 of its long groups in a minute. A shift to a closed
-  scale is ignored, and so is a second shift up while one is waiting.
+  scale is ignored, and so is Space while a shift is waiting.
 - Ctrl-Z pauses the run, and so does a terminal that's too small. A pause hides the path.
 - A freeze is measured from the last frame or key before it, which can add up to 33 ms. Results stay
   on the screen through it. A run with no hop yet comes back on the instructions, as after P.
@@ -67,19 +69,28 @@ These hold in a practice as well as in a run.
 
 ## Other rules of practice
 - Wherever the last line says "Q quit", it also says "0-9 practice", and a digit starts a practice at
-  that scale. Digits do nothing elsewhere.
+  that scale.
+- On the path in a practice, a digit shifts to that scale: down at once, and up at the first boundary
+  of that scale, with no stop at the scales between. The distance, the streak, the counts and the
+  time for the speed all carry on. Digits do nothing during a run.
+- A digit replaces any shift that's waiting, so the digit of the player's own scale takes one back,
+  as B does. While a shift of more than one scale waits, the advice names that scale. It doesn't say
+  how far off the boundary is, since that's past the fog.
+- A digit doesn't shift from a stumble until the right key, in a pause, in a freeze or while the
+  terminal is too small, just as Space and B don't. Like them, it does shift in a freeze that began
+  on a screen with "Q quit", once an earlier key has put the player on the path.
 - A practice begins at its scale's first boundary at or after the distance where that scale opens in
   a run. Its distance counts from 0, and holds only the tiles that are hopped.
-- It has no tide, pace or lives, and its screens don't mention them. All ten scales are open. Hops,
-  shifts, the fog, pauses, freezes and ignored keys are otherwise as in a run.
+- It has no tide, pace or lives, and its screens don't mention them, not even its pause. All ten
+  scales are open. Hops, shifts, the fog, pauses, freezes and ignored keys are otherwise as in a run.
 - Only Q ends it. But as with a run, a pause before any hop or stumble says "Q quit", so a digit
   there starts another practice. Enter goes back to the one that was paused.
 - "In a row" counts the hops since the last stumble, or since the start. The right key after a
   stumble is the first of them. Shifts and pauses don't break the streak.
 - The working shows from a stumble until the right key. It's all that a practice shows beyond a run's
   fog, and a run never shows it.
-- The results name the scale that was chosen, give the most hops in a row and the speed, and say
+- The results name the scale that started it, give the most hops in a row and the speed, and say
   nothing of the best. Enter there starts an ordinary run.
 - Speed is the number of hops after the first, divided by the time from the first hop to the last.
-  Time spent stumbling counts. Pauses don't, and nor do freezes of over a second. If that time is
-  under a second, speed is left out.
+  Time spent stumbling counts. No pause does, however short, and nor does a freeze of over a second.
+  If that time is under a second, speed is left out.
