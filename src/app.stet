@@ -48,7 +48,7 @@ pub type App {
         and @run.position == old @run.position
         and @run.practice == old @run.practice
         and @run.scale == old @run.scale
-        and @run.is_shift_waiting == old @run.is_shift_waiting
+        and @run.waiting_scale == old @run.waiting_scale
         and (@run.status == old @run.status or @run.status is :over(:gave_up))
     }
   }
@@ -153,14 +153,9 @@ pub fn App.shift_up(edit self) {
   claim @run.lead == old @run.lead and @run.lives == old @run.lives
 
   // One key is one shift, even where the next scale is open too.
-  claim @run.scale + (if @run.is_shift_waiting { 1 } else { 0 })
-    == old @run.scale
-      + if old @run.is_shift_waiting
-          or (not @is_paused and not @is_thawing and (old @run).can_shift_up()) {
-            1
-          } else {
-            0
-          }
+  spec is_allowed = not old @is_paused and not old @is_thawing and (old @run).can_shift_up()
+  claim (@run.waiting_scale else @run.scale)
+    == (old @run.waiting_scale else (old @run.scale + if is_allowed { 1 } else { 0 }))
 
   if @is_playing() { @run.shift_up() }
 }
@@ -171,9 +166,9 @@ pub fn App.shift_down(edit self) {
 
   // One key takes back a waiting shift, or else goes down one scale.
   claim if not @is_paused and not @is_thawing and old @run.status is :ready | :hopping {
-    not @run.is_shift_waiting
+    @run.waiting_scale is none
       and @run.scale
-        == if old @run.is_shift_waiting { old @run.scale } else { max(old @run.scale - 1, 0) }
+        == if old @run.waiting_scale is none { max(old @run.scale - 1, 0) } else { old @run.scale }
   }
 
   if @is_playing() { @run.shift_down() }

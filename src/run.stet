@@ -37,8 +37,8 @@ pub type Run {
   // How long the tide will take to reach the player, if they stand still.
   pub readonly lead: Duration = max_lead,
   pub readonly scale: Scale = 0,
-  // True if the player asked to shift up while they were inside a group of the next scale.
-  pub readonly is_shift_waiting: Bool = false,
+  // The scale that the player asked for while they were inside one of its groups.
+  pub readonly waiting_scale: Scale? = none,
   pub readonly distance_by_scale: [Size; top_scale + 1] = [0; top_scale + 1],
   pub readonly hops_by_scale: [Size; top_scale + 1] = [0; top_scale + 1],
   pub readonly stumbles_by_scale: [Size; top_scale + 1] = [0; top_scale + 1],
@@ -46,8 +46,8 @@ pub type Run {
   // The player is never partway through a group of their own scale.
   claim is_boundary(@scale, @position)
   // A shift waits only where the two scales don't share a boundary.
-  claim if @is_shift_waiting {
-    @scale < top_scale and not is_boundary(@scale + 1, @position)
+  claim if @waiting_scale is some(target) {
+    target == @scale + 1 and not is_boundary(target, @position)
   }
   claim @distance_by_scale.sum() == @distance
   // Hops and stumbles are counted from nothing.
@@ -175,14 +175,12 @@ pub fn Run.hop(edit self, key: Tile) {
 
   // A shift never waits for more than one hop.
   claim if is_heard and key == next.tile {
-    @scale == old @scale + (if old @is_shift_waiting { 1 } else { 0 }) and not @is_shift_waiting
+    @scale == (old @waiting_scale else old @scale) and @waiting_scale is none
   }
 
   // **A wrong key** never moves the player, and one stumble costs one life at most.
   claim if not is_heard or key != next.tile {
-    @distance == old @distance
-      and @scale == old @scale
-      and @is_shift_waiting == old @is_shift_waiting
+    @distance == old @distance and @scale == old @scale and @waiting_scale == old @waiting_scale
   }
 
   claim @lives == old @lives - if is_stumble and @practice is none { 1 } else { 0 }
@@ -204,7 +202,7 @@ pub fn Run.hop(edit self, key: Tile) {
     if edit @practice is some(practice) { practice.count_hop() }
 
     // A shift only ever waits for a short group, which is the last in the group above it.
-    if @is_shift_waiting { (@scale, @is_shift_waiting) = (@scale + 1, false) }
+    if @waiting_scale is some(target) { (@scale, @waiting_scale) = (target, none) }
   } else if @status is not :stumbled {
     @stumbles_by_scale[@scale] += 1
     if edit @practice is some(practice) { practice.count_stumble() } else { @lives -= 1 }
@@ -233,10 +231,11 @@ pub fn Run.shift_up(edit self) {
   claim @distance == old @distance and @lives == old @lives
   claim @lead == old @lead and @status == old @status
   claim @scale == old @scale + if is_allowed and is_shared { 1 } else { 0 }
-  claim @is_shift_waiting == if is_allowed { not is_shared } else { old @is_shift_waiting }
+  claim @waiting_scale
+    == if is_allowed and not is_shared { some(old @scale + 1) } else { old @waiting_scale }
 
   if not @can_shift_up() { return }
-  if path.starts_group(@scale + 1, @position) { @scale += 1 } else { @is_shift_waiting = true }
+  if path.starts_group(@scale + 1, @position) { @scale += 1 } else { @waiting_scale = @scale + 1 }
 }
 
 // Takes back a shift that's waiting, or else shifts down, which never has to wait.
@@ -246,11 +245,11 @@ pub fn Run.shift_down(edit self) {
   claim @distance == old @distance and @lives == old @lives
   claim @lead == old @lead and @status == old @status
   claim @scale
-    == if is_allowed and not old @is_shift_waiting { max(old @scale - 1, 0) } else { old @scale }
-  claim @is_shift_waiting == (old @is_shift_waiting and not is_allowed)
+    == if is_allowed and old @waiting_scale is none { max(old @scale - 1, 0) } else { old @scale }
+  claim @waiting_scale == if is_allowed { none } else { old @waiting_scale }
 
   if @status is not :ready | :hopping { return }
-  if @is_shift_waiting { @is_shift_waiting = false } else if @scale > 0 { @scale -= 1 }
+  if @waiting_scale is not none { @waiting_scale = none } else if @scale > 0 { @scale -= 1 }
 }
 
 // The tide waits for the first hop, and for a player who has stumbled.
@@ -258,7 +257,7 @@ pub fn Run.pass_time(edit self, time: Duration) {
   require time >= 0s
 
   claim @distance == old @distance and @lives == old @lives
-  claim @scale == old @scale and @is_shift_waiting == old @is_shift_waiting
+  claim @scale == old @scale and @waiting_scale == old @waiting_scale
   claim @lead
     == if old @status is :hopping and @practice is none {
       max(old @lead - time, 0s)

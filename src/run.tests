@@ -56,15 +56,15 @@ const opening = "LSLLSLSLLSLLS"
 
 test "a shift up at a shared boundary takes effect at once" {
   run = run_after(opening + "+")
-  expect run.scale == 1 and run.distance == 13 and not run.is_shift_waiting
+  expect run.scale == 1 and run.distance == 13 and run.waiting_scale is none
   expect run.next_group() == Group { tile: :long, start: 13, end: 15 }
 }
 
 test "a shift up inside a group waits for that group's end" {
   var run = run_after(opening + "L++")
-  expect run.scale == 0 and run.is_shift_waiting
+  expect run.scale == 0 and run.waiting_scale == 1
   run.play("S")
-  expect run.scale == 1 and run.distance == 15 and not run.is_shift_waiting
+  expect run.scale == 1 and run.distance == 15 and run.waiting_scale is none
 }
 
 test "a waiting shift outlasts a stumble" {
@@ -90,7 +90,7 @@ test "each hop counts at the scale where it began" {
 
 test "a scale is closed until the pace is fast enough" {
   early = run_after("+LSLLSLS+")
-  expect early.scale == 0 and not early.is_shift_waiting
+  expect early.scale == 0 and early.waiting_scale is none
   expect run_after("LSLLSLSL++").scale == 1
 }
 
@@ -185,9 +185,9 @@ test "a practice begins at its scale's first open boundary, with no distance" {
 test "every scale is open in a practice, but a shift still waits for a shared boundary" {
   var low = Run.new_practice(0), middle = Run.new_practice(5)
   low.play("++++++++++")
-  expect low.scale == 9 and not low.is_shift_waiting
+  expect low.scale == 9 and low.waiting_scale is none
   middle.play("+")
-  expect middle.scale == 5 and middle.is_shift_waiting
+  expect middle.scale == 5 and middle.waiting_scale == 6
   middle.play("S")
   expect middle.scale == 6 and middle.distance == 8 and middle.position == 432
 }
