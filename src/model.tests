@@ -36,6 +36,21 @@ pub fn groups_behind(scale: Int, distance: Int) -> Int {
   count
 }
 
+// Returns the first position, from this one on, where a group of this scale starts.
+pub fn next_boundary(scale: Int, position: Int) -> Int {
+  (long, short) = (replace_letters("L", scale).size, replace_letters("S", scale).size)
+  var covered = 0
+  for letter in first_letters(position / short + 1).chars {
+    if covered < position {
+      covered += if letter == 'L' { long } else { short }
+    }
+  }
+
+  covered
+}
+
+pub fn is_boundary(scale: Int, position: Int) -> Bool { next_boundary(scale, position) == position }
+
 fn first_letters(count: Int) -> Text {
   var letters = "L"
   while letters.size < count { letters = replace_letters(letters, 1) }

@@ -45,10 +45,10 @@ pub type Run {
 }
   // The player is never partway through a group of their own scale.
   claim is_boundary(@scale, @position)
-  // A shift waits only where the two scales don't share a boundary.
-  claim if @waiting_scale is some(target) {
-    target == @scale + 1 and not is_boundary(target, @position)
-  }
+  // A shift waits only where the two scales don't share a boundary, so only a shift up does.
+  claim if @waiting_scale is some(target) { target > @scale and not is_boundary(target, @position) }
+  // Only a practice can skip a scale.
+  claim if @practice is none and @waiting_scale is some(target) { target == @scale + 1 }
   claim @distance_by_scale.sum() == @distance
   // Hops and stumbles are counted from nothing.
   claim if @status is :ready { @hops_by_scale.sum() == 0 and @stumbles_by_scale.sum() == 0 }
@@ -173,9 +173,22 @@ pub fn Run.hop(edit self, key: Tile) {
     @position == next.end and @lives == old @lives and @status is :hopping
   }
 
-  // A shift never waits for more than one hop.
-  claim if is_heard and key == next.tile {
-    @scale == (old @waiting_scale else old @scale) and @waiting_scale is none
+  // A waiting shift takes effect when the player lands on a boundary of its scale, and nothing else
+  // changes the scale.
+  claim if old @waiting_scale is some(target) and is_boundary(target, @position) {
+    @scale == target and @waiting_scale is none
+  } else {
+    @scale == old @scale and @waiting_scale == old @waiting_scale
+  }
+
+  // That's the first such boundary, since no hop jumps over one.
+  claim if old @waiting_scale is some(target) {
+    every passed in old @position..@position { not is_boundary(target, passed) }
+  }
+
+  // A shift of one scale never waits for more than one hop.
+  claim if is_heard and key == next.tile and old @waiting_scale == old @scale + 1 {
+    @scale == old @scale + 1
   }
 
   // **A wrong key** never moves the player, and one stumble costs one life at most.
@@ -200,9 +213,9 @@ pub fn Run.hop(edit self, key: Tile) {
     @lead = min(@lead + pace.time_to_cover(group), max_lead)
     @status = :hopping
     if edit @practice is some(practice) { practice.count_hop() }
-
-    // A shift only ever waits for a short group, which is the last in the group above it.
-    if @waiting_scale is some(target) { (@scale, @waiting_scale) = (target, none) }
+    if @waiting_scale is some(target) and path.starts_group(target, @position) {
+      (@scale, @waiting_scale) = (target, none)
+    }
   } else if @status is not :stumbled {
     @stumbles_by_scale[@scale] += 1
     if edit @practice is some(practice) { practice.count_stumble() } else { @lives -= 1 }
@@ -225,7 +238,7 @@ pub fn Run.can_shift_up(self) -> Bool {
 
 // Shifts up now if both scales have a boundary here, and otherwise after the next hop.
 pub fn Run.shift_up(edit self) {
-  spec is_allowed = (old self).can_shift_up()
+  spec is_allowed = (old self).can_shift_up() and old @waiting_scale is none
   spec is_shared = is_boundary(old @scale + 1, old @position)
 
   claim @distance == old @distance and @lives == old @lives
@@ -234,7 +247,7 @@ pub fn Run.shift_up(edit self) {
   claim @waiting_scale
     == if is_allowed and not is_shared { some(old @scale + 1) } else { old @waiting_scale }
 
-  if not @can_shift_up() { return }
+  if not @can_shift_up() or @waiting_scale is not none { return }
   if path.starts_group(@scale + 1, @position) { @scale += 1 } else { @waiting_scale = @scale + 1 }
 }
 
@@ -250,6 +263,29 @@ pub fn Run.shift_down(edit self) {
 
   if @status is not :ready | :hopping { return }
   if @waiting_scale is not none { @waiting_scale = none } else if @scale > 0 { @scale -= 1 }
+}
+
+// In a practice, shifts to any scale at its first boundary, in place of any shift that's waiting.
+pub fn Run.shift_to(edit self, scale: Scale) {
+  spec is_allowed = old @practice is not none and old @status is :ready | :hopping
+
+  // **It's the same practice,** with the same place, streak, counts and time, and it hasn't ended.
+  claim self == Run { ..old self, scale: @scale, waiting_scale: @waiting_scale }
+
+  claim if not is_allowed {
+    self == old self
+  } else if scale <= old @scale or is_boundary(scale, @position) {
+    @scale == scale and @waiting_scale is none
+  } else {
+    @scale == old @scale and @waiting_scale == scale
+  }
+
+  if not @is_practice() or @status is not :ready | :hopping { return }
+  if path.starts_group(scale, @position) {
+    (@scale, @waiting_scale) = (scale, none)
+  } else {
+    @waiting_scale = scale
+  }
 }
 
 // The tide waits for the first hop, and for a player who has stumbled.

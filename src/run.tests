@@ -1,6 +1,6 @@
 import ./model
 
-// Plays L and S as hops, and + and - as shifts.
+// Plays L and S as hops, and +, - and the digits as shifts.
 fn Run.play(edit self, keys: Str) {
   for key in keys.chars {
     match key {
@@ -8,7 +8,7 @@ fn Run.play(edit self, keys: Str) {
       'S' => @hop(:short)
       '+' => @shift_up()
       '-' => @shift_down()
-      else => panic("{key} isn't a key")
+      else => @shift_to(key.to_digit(10) else panic("{key} isn't a key"))
     }
   }
 }
@@ -140,7 +140,7 @@ test "each further scale takes the same fingers further, and the tide still wins
   }
 }
 
-type Move = right_keys(u8) | hop(Tile) | up | down | wait(u8)
+type Move = right_keys(u8) | hop(Tile) | up | down | to(Scale) | wait(u8)
 
 // `start` is where on the path the run should have begun.
 fn Run.expect_to_follow_path(edit self, start: Int, moves: [Move]) {
@@ -151,6 +151,7 @@ fn Run.expect_to_follow_path(edit self, start: Int, moves: [Move]) {
       :hop(key) => @hop(key)
       :up => @shift_up()
       :down => @shift_down()
+      :to(scale) => @shift_to(scale)
       :wait(time) => @pass_time(10ms * Int(time))
     }
 
@@ -203,4 +204,64 @@ test "a practice outlasts any wait, and more than five stumbles" {
   }
 
   expect run.status is :hopping and run.distance == 432 and run.stumbles_by_scale[9] == 6
+}
+
+fn practice_after(keys: Str) -> Run {
+  var run = Run.new_practice(0)
+  run.play(keys)
+  run
+}
+
+test "a shift to any scale takes effect at the first boundary that it shares, and not before" {
+  (from, to): (Scale, Scale) = (each(0..=9), each(0..=9))
+  var start = Run.new_practice(from)
+  for _ in 0..13 {
+    var run = copy start
+    run.shift_to(to)
+    expect run.position == start.position
+    while not model.is_boundary(to, run.position) {
+      expect run.scale == from and run.waiting_scale == to
+      run.hop(run.next_group().tile)
+    }
+
+    expect run.scale == to and run.waiting_scale is none
+    expect run.position == model.next_boundary(to, start.position)
+    start.hop(start.next_group().tile)
+  }
+}
+
+test "the longest wait is 88 hops, from scale 0 to scale 9" {
+  var run = practice_after("L9" + model.path_letters()[1..88])
+  expect run.scale == 0
+  run.play(model.path_letters()[88..89])
+  expect run.scale == 9 and run.distance == 89 and run.hops_by_scale[0] == 89
+}
+
+test "a shift to a scale replaces one that's waiting" {
+  // Scales 0 to 4 have a boundary after these eight tiles.
+  (keys, scale, waiting): (Str, Int, Int?) = each(
+    ("76", 0, 6),
+    ("73", 3, none),
+    ("70", 0, none),
+    ("4+7", 4, 7),
+    ("4+4", 4, none),
+    ("4+2", 2, none),
+  )
+  run = practice_after("LSLLSLSL" + keys)
+  expect run.scale == scale and run.waiting_scale == waiting
+}
+
+test "while a shift of several scales waits, shifting up is ignored and shifting down takes it back" {
+  expect practice_after("LSLLSLSL27+") == practice_after("LSLLSLSL27")
+  expect practice_after("LSLLSLSL27-") == practice_after("LSLLSLSL2")
+}
+
+test "a shift to a scale is ignored in a run, after a stumble and at the end" {
+  var stumbled = practice_after("L5L"), ended = practice_after("")
+  stumbled.pass_time(1s)
+  ended.give_up()
+  before = each(run_after(""), run_after(opening + "+"), practice_after("L5L"), stumbled, ended)
+  var run = copy before
+  run.shift_to(each(0..=9))
+  expect run == before
 }
