@@ -1,7 +1,7 @@
 // The state of the program, and what the player can do to it. There are no ports here, so the
 // caller says what time it is.
-import ./path { Tile }
-import ./run { Run, Scale, daze_time, starting_lives }
+import ./path { Tile, is_boundary }
+import ./run { Run, Scale, daze_time, is_same_but_for_scale, starting_lives }
 import ./scene { Hop }
 
 // A longer gap between events means that the game was frozen, since it draws many frames a second.
@@ -172,6 +172,31 @@ pub fn App.shift_down(edit self) {
   }
 
   if @is_playing() { @run.shift_down() }
+}
+
+// A digit starts a practice where the screen offers one, and otherwise it's a shift.
+pub fn App.choose_scale(edit self, scale: Scale) {
+  spec is_offered = old @run.status is :over(_) or (old @run.status is :ready and old @is_paused)
+  spec is_on_path = not old @is_paused and old @run.status is not :over(_)
+  spec shifts = is_on_path
+    and not old @is_thawing
+    and old @run.practice is not none
+    and old @run.status is :ready | :hopping
+
+  // **A digit on the path** changes nothing but the scale, or the shift that's waiting.
+  claim if is_on_path { is_same_but_for_scale(@run, old @run) and not @is_paused }
+
+  claim if is_offered and not old @is_thawing {
+    @run == Run.new_practice(scale) and not @is_paused
+  } else if not shifts {
+    self == old self
+  } else if scale <= old @run.scale or is_boundary(scale, @run.position) {
+    @run.scale == scale and @run.waiting_scale is none
+  } else {
+    @run.scale == old @run.scale and @run.waiting_scale == scale
+  }
+
+  if @can_leave() { @start_practice(scale) } else if @is_playing() { @run.shift_to(scale) }
 }
 
 pub fn App.give_up(edit self) {

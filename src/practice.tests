@@ -111,6 +111,110 @@ test "the speed is left out under a second, and a freeze of up to a second count
   expect game.press("q").lines()[16] == line
 }
 
+fn is_at(screen: Str, scale: Int, distance: Int, streak: Int) -> Bool {
+  has_header(screen, distance, streak) and screen.contains("[{scale}]")
+}
+
+test "a digit shifts up or down, and it's still the same practice" {
+  var game = Game.practicing(0)
+  expect is_at(game.press("7"), 7, 0, 0)
+  expect is_at(game.press("ls2"), 2, 55, 2)
+  results = game.press("lq")
+  expect results.lines()[1] == "You practiced from scale 0."
+  expect results.contains("Most in a row: 3")
+  expect reading.counts(results, "7") == [55, 2, 0] and reading.counts(results, "2") == [3, 1, 0]
+  expect reading.counts(results, "Total") == [58, 3, 0]
+}
+
+test "a digit before the first hop changes the fog, and doesn't start another practice" {
+  var game = Game.practicing(9)
+  low = game.press("0")
+  expect is_at(low, 0, 0, 0) and reading.letters_ahead(low) == "LSLLSL"
+  high = game.press("9")
+  expect is_at(high, 9, 0, 0) and reading.letters_ahead(high) == ""
+  expect is_at(game.press("s"), 9, 55, 1)
+  results = game.press("q")
+  expect results.lines()[1] == "You practiced from scale 9."
+  expect reading.counts(results, "Total") == [55, 1, 0]
+}
+
+test "a digit shifts up at once from a boundary that both scales share" {
+  var game = Game.practicing(0)
+  expect is_at(game.press("lsllslsl4s"), 4, 13, 9)
+  expect is_at(game.press("5s"), 5, 21, 10)
+  results = game.press("q")
+  expect reading.counts(results, "0") == [8, 8, 0]
+  expect reading.counts(results, "4") == [5, 1, 0] and reading.counts(results, "5") == [8, 1, 0]
+}
+
+test "a digit is ignored from a stumble until the right key, and then changes the working" {
+  var game = Game.practicing(7)
+  dazed = game.press("sll")
+  expect game.press("3") == dazed
+  stumbled = game.wait(700ms)
+  expect game.press("3") == stumbled
+  expect reading.working(stumbled) == "[L] → [L]S → [L]SL → L[S]LLS"
+  expect is_at(game.press("s"), 7, 76, 1)
+  expect is_at(game.press("3"), 3, 76, 1)
+  _ = game.press("s")
+  expect reading.working(game.wait(700ms)) == "[L] → [L]S"
+  results = game.press("q")
+  expect reading.counts(results, "7") == [76, 3, 1] and reading.counts(results, "3") == [0, 0, 1]
+}
+
+test "the digit of the player's own scale does nothing, and nor does one in a pause or a freeze" {
+  var game = Game.practicing(5)
+  _ = game.press("s")
+  before = game.wait(130ms)
+  expect is_at(before, 5, 8, 1) and game.press("5") == before
+  expect game.press("p2\r") == before
+  expect game.freeze(2s, "2", are_keys_late: each(false, true)).contains("Paused")
+  expect game.press("\r") == before
+}
+
+test "a digit does nothing in a run, and starts a practice wherever the last line says so" {
+  var game = Game.launch((64, 19))
+  screen = game.press("\rlsllslsl1")
+  expect screen.contains("Distance 8 ") and screen.contains("[0]") and screen.contains("Lives")
+  results = game.press("q3p5sq")
+  expect results.lines()[1] == "You practiced from scale 5."
+  expect reading.counts(results, "Total") == [8, 1, 0]
+}
+
+test "inside a group of its scale, a digit waits for the end of that group, and says so" {
+  var game = Game.practicing(0), screen = game.press("l4")
+  for hops, key in "sllslsl".char_list() {
+    expect is_at(screen, 0, 1 + hops, 1 + hops)
+    expect screen.lines()[14] == "Shifting up to scale 4, where its next group begins."
+    screen = game.press("{key}")
+  }
+
+  expect is_at(screen, 4, 8, 8) and not screen.contains("Shifting")
+  expect game.press("5").lines()[14] == "Shifting up at the end of this group."
+  expect not game.press("4").contains("Shifting") and is_at(game.press("s"), 4, 13, 9)
+}
+
+test "a shift by a digit goes on waiting through a stumble, a pause or a freeze" {
+  var game = Game.practicing(0)
+  _ = game.press("lsl3")
+  match each("stumble", "pause", "freeze") {
+    "stumble" => {
+      expect reading.working(game.stumble()) == "[L] → [L]S"
+      _ = game.press("0")
+    }
+    "pause" => _ = game.press("p0\r")
+    else => _ = game.freeze(2s, "0\r0")
+  }
+
+  expect game.press("l").contains("Shifting up to scale 3,") and game.press("s").contains("[3]")
+}
+
+test "a digit shifts just as Space does in a freeze that began on the instructions" {
+  var by_digit = Game.launch((64, 19)), by_space = Game.launch((64, 19))
+  screen = by_digit.freeze(2s, "34")
+  expect is_at(screen, 4, 0, 0) and screen == by_space.freeze(2s, "3 ")
+}
+
 // What a practice should come to, from the ticket's words. It calls none of the game's code.
 type Model {
   position: Int,

@@ -265,12 +265,16 @@ pub fn Run.shift_down(edit self) {
   if @waiting_scale is not none { @waiting_scale = none } else if @scale > 0 { @scale -= 1 }
 }
 
+pub spec fn is_same_but_for_scale(run: Run, other: Run) -> Bool {
+  run == Run { ..other, scale: run.scale, waiting_scale: run.waiting_scale }
+}
+
 // In a practice, shifts to any scale at its first boundary, in place of any shift that's waiting.
 pub fn Run.shift_to(edit self, scale: Scale) {
   spec is_allowed = old @practice is not none and old @status is :ready | :hopping
 
   // **It's the same practice,** with the same place, streak, counts and time, and it hasn't ended.
-  claim self == Run { ..old self, scale: @scale, waiting_scale: @waiting_scale }
+  claim is_same_but_for_scale(self, old self)
 
   claim if not is_allowed {
     self == old self

@@ -15,7 +15,7 @@ const min_stage_columns = 64
 const max_stage_columns = 78
 const stage_rows = 19
 
-type Command = hop(Tile) | shift_up | shift_down | pause | confirm | practice(Scale) | quit
+type Command = hop(Tile) | shift_up | shift_down | pause | confirm | choose_scale(Scale) | quit
 
 table command_for(key: Key) -> Command? {
   :char('l') or :char('L')          => :hop(:long)
@@ -25,11 +25,11 @@ table command_for(key: Key) -> Command? {
   :char('p') or :char('P')          => :pause
   :enter                            => :confirm
   :char('q') or :char('Q')          => :quit
-  :char(other)                      => practice_for(other)
+  :char(other)                      => command_for_digit(other)
   else                              => none
 }
 
-fn practice_for(key: Char) -> Command? { :practice(try Scale.of(try key.to_digit(10))) }
+fn command_for_digit(key: Char) -> Command? { :choose_scale(try Scale.of(try key.to_digit(10))) }
 
 // This runs several times for each key or timer, so the state changes only inside a handler.
 pub fn show(edit app: App, uptime: Duration) {
@@ -79,7 +79,7 @@ fn obey(edit app: App, command: Command) {
     :shift_down => app.shift_down()
     :pause => if app.is_paused { app.carry_on() } else { app.pause() }
     :confirm => app.carry_on()
-    :practice(scale) => app.start_practice(scale)
+    :choose_scale(scale) => app.choose_scale(scale)
     :quit => if app.can_leave() { ui.quit() } else { app.give_up() }
   }
 }

@@ -566,7 +566,16 @@ test "on every screen, each key that the last line names does what that line say
 
     screen = game.screen()
     expect screen.contains("0-9 practice") == screen.contains("Q quit")
-    if not screen.contains("Q quit") { expect game.press("0123456789") == screen }
+    if screen.contains("Q quit") { continue }
+    if screen.contains("In a row") and reading.working(screen) is none {
+      // Digits shift here, so coming back to the same scale only takes back a shift that's waiting.
+      var expected = copy game.app.run, trial = copy game
+      if expected.waiting_scale is not none { expected.shift_down() }
+      _ = trial.press("0123456789{expected.scale}")
+      expect trial.app.run == expected
+    } else {
+      expect game.press("0123456789") == screen
+    }
   }
 }
 
