@@ -114,6 +114,25 @@ test "a practice shows just what a run shows at the same place, apart from the w
   }
 }
 
+test "after a digit, the fog, the top row and the working are those of the player's own scale" {
+  (from, to): (Scale, Scale) = (each(0..=9), each(0..=9))
+  var start = Game.practicing(from)
+  for _ in 0..5 {
+    position = model.practice_start(from) + start.app.run.distance
+    scale = if model.is_boundary(to, position) { to } else { from }
+    height = guide_heights[scale]
+    var game = copy start
+    screen = game.press("{to}")
+    expect letters_ahead(screen) == model.letters_from(scale, position, tiles_shown[scale])
+    expect screen.lines()[3].starts_with("scale {scale + height} ")
+    expect reading.guide_letters(screen.lines()[3], reading.boundary(screen))
+      .starts_with(model.standing(scale, height, position).letter)
+    expect line_with(screen, "from scale").trim() == group_line(scale, position, tiles_shown[scale])
+    expect reading.working(game.stumble()) == model.working(scale, height, position)
+    _ = start.hop()
+  }
+}
+
 test "only the next key is highlighted, on the path and in the group" {
   scale: Scale = each(0..=9)
   var game = Game.at(scale)

@@ -219,7 +219,7 @@ test "a digit shifts just as Space does in a freeze that began on the instructio
 type Model {
   position: Int,
   scale: Int,
-  is_shift_waiting: Bool = false,
+  wanted_scale: Int? = none,
   has_stumbled: Bool = false,
   streak: Int = 0,
   longest_streak: Int = 0,
@@ -246,8 +246,8 @@ fn Model.hop(edit self) {
 }
 
 fn Model.shift_if_shared(edit self) {
-  if @is_shift_waiting and model.standing(@scale, 1, @position).hopped == 0 {
-    (@scale, @is_shift_waiting) = (@scale + 1, false)
+  if @wanted_scale is some(wanted) and model.is_boundary(wanted, @position) {
+    (@scale, @wanted_scale) = (wanted, none)
   }
 }
 
@@ -257,7 +257,16 @@ fn Model.speed(self) -> Text {
   "   Speed: {(F64(@hop_times.size - 1) / time.float_seconds()).to_fixed(1)} taps a second"
 }
 
-type Step = right_keys(u8) | wrong_key | up | down | wait(u8) | pause(u8) | freeze(u8)
+type Step =
+  | right_keys(u8)
+  | wrong_key
+  | up
+  | down
+  | digit(Scale)
+  | wait(u8)
+  | pause(u8)
+  | freeze(u8)
+
 type Steps = List<Step> where it.size <= 30
 
 fn Model.follow(edit self, step: Step, edit game: Game) {
@@ -275,13 +284,19 @@ fn Model.follow(edit self, step: Step, edit game: Game) {
     }
     :up => {
       _ = game.press(" ")
-      if not @has_stumbled and @scale < 9 { @is_shift_waiting = true }
+      if not @has_stumbled and @scale < 9 and @wanted_scale is none { @wanted_scale = @scale + 1 }
       @shift_if_shared()
     }
     :down => {
       _ = game.press("b")
       if @has_stumbled { return }
-      if @is_shift_waiting { @is_shift_waiting = false } else { @scale = max(@scale - 1, 0) }
+      if @wanted_scale is none { @scale = max(@scale - 1, 0) }
+      @wanted_scale = none
+    }
+    :digit(scale) => {
+      _ = game.press("{scale}")
+      if not @has_stumbled { @wanted_scale = scale }
+      @shift_if_shared()
     }
     :wait(time) => {
       _ = game.wait(30ms * Int(time))
@@ -313,7 +328,10 @@ test "any practice agrees with the model, and shows no tide, pace or lives" (
     expect has_header(screen, expected.tiles.sum(), expected.streak)
     expect screen.contains("[{expected.scale}]") and not reading.has_tide_pace_or_lives(screen)
     expect reading.next_key(screen) == expected.right_key()
+    expect screen.contains("Shifting up")
+      == (expected.wanted_scale is not none and not expected.has_stumbled)
     height = max(expected.scale - 4, 1)
+    expect screen.lines()[3].starts_with("scale {expected.scale + height} ")
     expect reading.working(screen)
       == if expected.has_stumbled {
         some(model.working(expected.scale, height, expected.position))

@@ -41,7 +41,9 @@ pub fn boundary(screen: Str) -> Int {
 
 // Returns the letters on the tiles ahead of the player.
 pub fn letters_ahead(screen: Str) -> Text {
-  letters_in(from_column(line_with(screen, "│"), boundary(screen)))
+  lines = screen.lines()
+  feet = lines.find_where(line => line.contains("Λ")) else panic("there's no player")
+  letters_in(from_column(lines[feet + 2], boundary(screen)))
 }
 
 // Returns the letters of the top row, from the group that's over this column.

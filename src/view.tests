@@ -220,6 +220,17 @@ test "a terminal that's too small pauses the game" {
   expect game.press("\rl").contains("Distance 3") and game.app.run.lives == 5
 }
 
+test "a digit doesn't shift while the terminal is too small" {
+  var game = Game.practicing(5)
+  before = if each(false, true) { game.hop() } else { game.screen() }
+  game.session.resize((63, 19))
+  _ = game.screen()
+  _ = game.press("2\r2")
+  game.session.resize((64, 19))
+  _ = game.screen()
+  expect game.press("\r") == before
+}
+
 test "Q and Enter can't throw away a run or its results while the terminal is too small" {
   (before, unseen) = each(("", "qq"), ("", "q\r"), ("q", "q"), ("q", "\r"))
   var game = Game.new()
@@ -626,7 +637,7 @@ test "whatever is done in a practice, the next run and its results are as if it 
   var unpracticed = copy game
   _ = game.press("{scale}")
   for key in keys {
-    _ = game.press(["l", "s", "l", "s", " ", "b", "p\r", "q{key % 10}"][key % 8])
+    _ = game.press(["l", "s", "l", "s", " ", "b", "p\r", "q{key % 10}", "{key % 10}"][key % 9])
     _ = game.wait(250ms)
     _ = unpracticed.wait(250ms)
   }
