@@ -17,6 +17,7 @@ const about_runs = [
 const about_practice = [
   "Hop it with L and S. This is practice, so take your time.",
   "After a wrong key, you see how to work out the right one.",
+  "On the path, a digit from 0 to 9 shifts you to that scale.",
 ]
 
 pub fn draw(edit frame: Frame, run: Run) {

@@ -38,11 +38,12 @@ test "a practice's pause hides the path too, and says nothing of the tide or liv
   if has_hopped { _ = game.hop() }
   (start, paused) = (fresh.screen(), game.press("p"))
   expect paused.lines()[1..11] == start.lines()[1..11]
-  expect paused.lines()[11..13] == [
+  expect paused.lines()[11..14] == [
     "Hop it with L and S. This is practice, so take your time.",
     "After a wrong key, you see how to work out the right one.",
+    "On the path, a digit from 0 to 9 shifts you to that scale.",
   ]
-  expect paused.lines()[13..18] == start.lines()[13..18]
+  expect paused.lines()[14..18] == start.lines()[14..18]
   expect paused.lines()[18]
     == if has_hopped { "Enter carry on   Q end the practice" } else { start.lines()[18] }
 }
