@@ -206,6 +206,7 @@ pub fn Run.hop(edit self, key: Tile) {
   group = @next_group()
   if key == group.tile {
     proof path.hop_lands_on_boundary(@scale, @position)
+    proof path.hop_skips_no_boundary(@scale, @position, @waiting_scale else @scale)
     @distance_by_scale[@scale] += group.end - group.start
     @hops_by_scale[@scale] += 1
     @distance += group.end - group.start

@@ -39,6 +39,26 @@ pub proof fn hop_lands_on_boundary(scale: Int, position: Int) {
   end_is_boundary(scale, position)
 }
 
+// A hop never jumps over a boundary of a larger scale.
+pub proof fn hop_skips_no_boundary(scale: Int, position: Int, larger: Int) {
+  require 0 <= scale <= larger, position >= 0, is_boundary(scale, position)
+
+  spec end = position + size_of(place_of(scale, position).tile, scale)
+  claim every inside in position + 1..end { not is_boundary(larger, inside) } by {
+    same_place_throughout(scale, position, inside)
+    boundaries_nest(scale, larger, inside)
+  }
+}
+
+proof fn boundaries_nest(scale: Int, larger: Int, position: Int) {
+  require 0 <= scale <= larger, position >= 0
+  decreases larger - scale
+
+  claim if is_boundary(larger, position) { is_boundary(scale, position) }
+
+  if scale < larger { boundaries_nest(scale + 1, larger, position) }
+}
+
 // **Fewer taps.** Wherever two taps begin, they go as far as three or four do at the scale below.
 pub proof fn shifting_up_saves_taps(scale: Size, position: Size) {
   require is_boundary(scale + 1, position)
