@@ -69,7 +69,6 @@ pub proof fn shifting_up_saves_taps(scale: Size, position: Size) {
   // Each group has one part or two, and a short group is always followed by a long one.
   spec middle = after_hops(scale + 1, position, 1)
   hop_lands_on_boundary(scale + 1, position)
-  grown_splits(0)
   group_spells_its_keys(scale, 1, position)
   group_spells_its_keys(scale, 1, middle)
 }
