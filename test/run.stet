@@ -1,7 +1,7 @@
 // Plays the built program, PROGRAM, on a terminal of its own. The first run goes through every
 // scale, and about forty times as far as a person could, with keys that come from the replacement
 // rule alone. The second is stopped from outside, and so is a practice that goes as far as the
-// first.
+// first. The last is a practice in which digits shift between the top scale and the bottom.
 import exec
 import net
 import settings
@@ -101,6 +101,29 @@ fn main() {
     "You practiced from scale 0.",
     "Total    832,040   10,946         1",
     "Most in a row: 10,946",
+  ] {
+    player.wait_for(text)
+  }
+
+  // Each 9 comes one tile into a group, so it waits for as long as a shift can.
+  player.terminal.add("0".bytes)
+  player.distance = 0
+  for letter in path[..13].chars {
+    keys = replace_letters("{letter}", top_scale)
+    player.terminal.add("0".bytes)
+    player.hop(keys[..1], 0)
+    player.terminal.add("9".bytes)
+    player.wait_for("Shifting up to scale 9")
+    player.hop(keys[1..], 0)
+    player.wait_for("[9]")
+  }
+
+  player.hop(path[13..], top_scale)
+  player.terminal.add("q".bytes)
+  for text in [
+    "0        987      987         0",
+    "9    831,053   10,933         0",
+    "Most in a row: 11,920",
   ] {
     player.wait_for(text)
   }
