@@ -29,7 +29,7 @@ It needs a UTF-8 terminal of at least 64 by 19, and it saves nothing.
 | P | Pauses, and shows the instructions |
 | Enter | Starts, carries on, or runs again |
 | Q | Ends the run or the practice, and shows your tiles, hops and stumbles at each scale. Quits from the results, and from the instructions before the first hop |
-| 0 to 9 | Starts a practice at that scale, wherever Q would quit |
+| 0 to 9 | Starts a practice at that scale, wherever Q would quit. On the path in a practice, shifts to that scale |
 
 A run ends when the tide catches you, or at your fifth stumble. You see six tiles ahead at scale 0,
 and one at scale 4. From scale 5 you see none, and work them out from the group in the top row. That
@@ -44,6 +44,10 @@ A practice begins on the stretch where a run would first reach its scale. It has
 lives, every scale is open, and it goes on until you press Q. It counts your hops in a row, and its
 results give your speed, so that you can tell whether you'd keep up in a run. It never counts toward
 your best.
+
+On the path, a digit shifts you to that scale, and it's still the same practice. A shift down happens
+at once. So does a shift up, unless you're partway through a group of the new scale. Then it waits
+until you've hopped to the end of that group. B takes it back, and another digit replaces it.
 
 After a stumble, a practice shows the working, from the group in the top row down to your scale. The
 brackets follow the tile that you missed:
@@ -62,11 +66,11 @@ Of a run, and of a practice too, apart from the tide, the lives and the opening 
   stumbled, or you typed it in a freeze, it takes you over exactly one group and costs no life. A
   wrong key never moves you, and one stumble costs one life.
 - The scale changes only at a boundary that both scales share. Shifting never moves you or the tide,
-  and costs no life. A shift that's accepted waits for one hop at most, and only if there's no
-  shared boundary where you stand.
-- A shift up is accepted exactly when the pace has opened the next scale, unless you're recovering
-  from a stumble, a shift is already waiting, the run is paused or over, or you typed it in a
-  freeze. A scale that has opened stays open.
+  and costs no life. A shift that's accepted waits only if there's no shared boundary where you
+  stand, and takes effect at the first one. For a shift of one scale, that's one hop at most.
+- Space's shift up is accepted exactly when the pace has opened the next scale, unless you're
+  recovering from a stumble, a shift is already waiting, the run is paused or over, or you typed it
+  in a freeze. A scale that has opened stays open.
 - Each hop and its tiles count at the scale where it began, and each stumble counts once, where you
   stood. The distances at each scale add up to how far you went. Nothing changes any of them once
   the run is over.
@@ -84,7 +88,12 @@ Of a practice:
   of 0. No scale is closed, and neither the tide nor a stumble can end it.
 - It starts only from the results, or from the instructions before any hop or stumble. A run that you
   leave for it counts toward your best just as if you had run again.
-- It never changes your best, and the run after it begins just as the first one did.
+- On the path, a digit changes nothing but your scale and the shift that's waiting. So it never ends
+  or restarts the practice, counts as a hop or a stumble, or changes your streak or your time.
+- A digit shifts you to its scale, now or at the first shared boundary, in place of any shift that's
+  waiting. It does nothing from a stumble until the right key, or while a freeze holds keys back.
+  Nor does it in a run or a pause, except where it starts a practice.
+- A practice never changes your best, and the run after it begins just as the first one did.
 - A hop adds one to your streak, a stumble ends it, and nothing else changes it. The most in a row is
   the longest that the streak has been.
 - There's a working only in a practice, from a stumble until the right key. It begins with the letter
@@ -112,6 +121,8 @@ play are checked at run time.
 - A practice's speed. A test plays with stumbles, pauses and freezes, and compares the header and
   the results with a plain model.
 - That a run or a practice that's both begun and ended in a freeze keeps its results on the screen.
+- That the fog, the top row and the working on the screen are your own scale's after a digit. A test
+  tries each digit from each scale.
 - That keys are ignored while the terminal is too small, and for a moment after you lose.
 - Everything that's drawn. Tests read the screen at every scale, and compare it with a plain model
   of the rule: the tiles ahead at each width from 64 to 80, how the rows line up, the line that
@@ -121,6 +132,7 @@ play are checked at run time.
 - The taps a second in the header. A test also taps a quarter faster and a quarter slower than that,
   to see that the tide agrees.
 - That the screen is enough to play by. One test plays every scale from its text alone, and
-  test/run.stet plays the built program for 832,040 tiles, in a run and in a practice.
+  test/run.stet plays the built program for 832,040 tiles, in a run and in two practices. One of
+  those shifts by digits.
 
 Of the colors, only the highlight on the next key and the warning on the pace are tested.
