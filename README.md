@@ -55,6 +55,9 @@ brackets follow the tile that you missed:
     [L] → [L]S → [L]SL → L[S]LLS
 
 ## What's proved
+Here a boundary is where one group ends and the next begins, and your lead is how long the tide
+would take to reach you. A freeze is a gap of more than a second between readings of the clock.
+
 Of the path:
 - Every group, at every scale, covers exactly the tiles that its own letter turns into by the
   replacement rule. Groups have no gaps or overlaps.
@@ -77,22 +80,21 @@ Of a run, and of a practice too, apart from the tide, the lives and the opening 
 - The pace rises with every tile, by the formula in NOTES.md. A hop gains the time that the pace
   takes to cover it, up to the greatest lead, and no hop brings the tide closer.
 - While the game is paused, no hop, shift or passing time changes the run.
-- A gap of more than a second between readings of the clock leaves the run just as it was, and
-  paused unless it's over. A gap of a second or less never pauses it.
-- Once you've hopped, the keys that arrive at the instant when such a gap ends can't cost you lead,
-  a life, distance or a waiting shift, or replace your run with a new run or a practice. That the
-  keys typed in a freeze do arrive then, and that they can't quit, is only tested.
+- A freeze leaves the run just as it was, and paused unless it's over. A gap of a second or less
+  never pauses it.
+- From your first hop until the results, keys typed in a freeze can't cost you lead, a life,
+  distance or a waiting shift, change your scale, or replace your run with a new run or a practice.
+  That they can't quit is only tested.
 
 Of a practice:
 - It begins at its scale's first boundary where a run would have that scale open, with a distance
   of 0. No scale is closed, and neither the tide nor a stumble can end it.
-- It starts only from the results, or from the instructions before any hop or stumble. A run that you
-  leave for it counts toward your best just as if you had run again.
+- It starts only from the results, or from the instructions before any hop or stumble.
 - On the path, a digit changes nothing but your scale and the shift that's waiting. So it never ends
   or restarts the practice, counts as a hop or a stumble, or changes your streak or your time.
 - A digit shifts you to its scale, now or at the first shared boundary, in place of any shift that's
-  waiting. It does nothing from a stumble until the right key, or while a freeze holds keys back.
-  Nor does it in a run or a pause, except where it starts a practice.
+  waiting. It doesn't shift in a run, in a pause, or from a stumble until the right key. Keys typed
+  in a freeze are as above.
 - A practice never changes your best, and the run after it begins just as the first one did.
 - A hop adds one to your streak, a stumble ends it, and nothing else changes it. The most in a row is
   the longest that the streak has been.
@@ -109,15 +111,20 @@ Of what you may see:
   them out, and never the reverse. That doesn't limit how many keys you can work out from the top
   row. That the screen shows just that much is only tested.
 
-The proofs stop at the keyboard, the clock and the screen. They're about calls that return, and
-don't rule out a panic. Overflow, which is far beyond any run, and a clock that goes backward during
-play are checked at run time.
+What's proved of keys typed in a freeze covers those that reach the game at the instant when it ends.
+That they all arrive then is only tested, and past about 4,000 keys they don't.
+
+The proofs stop at the keyboard, the clock and the screen. So they don't say that you get to see your
+results. A key that arrives together with Q, or while the terminal is stalled, can skip them, as
+REVIEWS.md shows. Nor do the proofs rule out a panic. Overflow, which is far beyond any run, and a
+clock that goes backward during play are checked at run time.
 
 ## What's only tested
 - Which key does what, reading the clock, and what else pauses the game. One test reads the last line of
   each screen, and checks that every key there does what it says.
 - That a real freeze shows as a gap on the clock. test/run.stet stops the built program, but a
   laptop's sleep is only simulated.
+- That a run that you leave by a digit counts toward your best, just as if you had run again.
 - A practice's speed. A test plays with stumbles, pauses and freezes, and compares the header and
   the results with a plain model.
 - That a run or a practice that's both begun and ended in a freeze keeps its results on the screen.
