@@ -194,6 +194,20 @@ test "inside a group of its scale, a digit waits for the end of that group, and 
   expect not game.press("4").contains("Shifting") and is_at(game.press("s"), 4, 13, 9)
 }
 
+test "a shift of one scale is announced for the next hop, however much of the top row's group is left" {
+  var game = Game.practicing(7), other = Game.practicing(6)
+  expect game.press("sl ").lines()[14] == "Shifting up after your next hop."
+  expect is_at(game.press("s"), 8, 76, 3) and is_at(game.press("s"), 8, 110, 4)
+  expect other.press(" ").lines()[14] == "Shifting up after your next hop."
+  expect is_at(other.press("s"), 7, 13, 1)
+}
+
+test "a digit's shift of one scale is announced as Space's is, and a longer one by its scale" {
+  var game = Game.practicing(0)
+  expect game.press("l1").lines()[14] == "Shifting up after your next hop."
+  expect game.press("9").lines()[14] == "Shifting up to scale 9, where its next group begins."
+}
+
 test "a shift by a digit goes on waiting through a stumble, a pause or a freeze" {
   var game = Game.practicing(0)
   _ = game.press("lsl3")
