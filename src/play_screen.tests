@@ -308,6 +308,45 @@ test "the advice says what Space will do, at every scale" {
   expect screen.contains("[{scale + 1}]")
 }
 
+// Returns the scale that the advice promises, and the position where a player would expect it.
+fn promised_shift(screen: Str, scale: Int, position: Int) -> (Int, Int) {
+  advice = line_with(screen, "Shifting").trim()
+  if advice.strip_suffix(", where its next group begins.") is some(start) {
+    target = start.trim_prefix("Shifting up to scale ").to_int() else panic("it names no scale")
+    return (target, model.next_boundary(target, position))
+  }
+
+  match advice {
+    "Shifting up after your next hop." => (scale + 1, model.next_boundary(scale, position + 1))
+    "Shifting up at the end of this group." =>
+      (scale + 1, model.next_boundary(scale + guide_heights[scale], position + 1))
+    else => panic("this test doesn't know where that is: {advice}")
+  }
+}
+
+test "a waiting shift comes exactly where the advice says that it will" {
+  scale: Scale = each(0..9)
+  (is_practice, keys) = each((true, " 0123456789"), (false, " "))
+  var start = if is_practice { Game.practicing(scale) } else { Game.at(scale, (64, 19)) }
+  while not start.app.run.can_shift_up() { _ = start.hop() }
+  for _ in 0..13 {
+    for key in keys.chars {
+      var game = copy start, screen = game.press("{key}")
+      expect screen.contains("Shifting") == (game.app.run.waiting_scale is not none)
+      if not screen.contains("Shifting") { continue }
+      promise = promised_shift(screen, scale, game.app.run.position)
+      while screen.contains("[{scale}]") {
+        expect promised_shift(screen, scale, game.app.run.position) == promise
+        screen = game.press(reading.next_key(screen))
+      }
+
+      expect (game.app.run.scale, game.app.run.position) == promise
+    }
+
+    _ = start.hop()
+  }
+}
+
 type Step = right_keys(u8) | wrong_key | up | down | pause | wait(u8) | resize(u8, u8)
 type Steps = List<Step> where it.size <= 40
 
