@@ -1,10 +1,7 @@
 # Notes
 
 ## Open questions
-- What should a digit do partway through a group of the scale that it names? The ticket asks for a
-  shift "with one key", and its cases are all at shared boundaries, but rule 3 forbids shifting or
-  moving the player anywhere else. For now the shift waits, as one by Space does, and the player
-  hops on at their own scale. From scale 0 to scale 9, that can take 88 hops.
+None.
 
 ## Rules that must always hold
 These hold in a practice as well as in a run.
@@ -30,6 +27,7 @@ These hold in a practice as well as in a run.
     comes from the bracketed one before it, and the last is the right key.
 12. A digit on the path never ends or restarts my practice, and never counts as a hop or a stumble.
 13. After a digit, the fog, the top row and the working are those of the scale that I'm at.
+14. A waiting shift comes exactly where the advice says that it will.
 
 ## Other rules
 - Distance counts the tiles of scale 0, and a long and a short each count as one.
@@ -46,6 +44,8 @@ These hold in a practice as well as in a run.
   right key. More wrong keys before then cost nothing.
 - A scale opens when the pace would cover 50 of its long groups in a minute. A shift to a closed
   scale is ignored, and so is Space while a shift is waiting.
+- While a shift of one scale waits, the advice is "Shifting up after your next hop." From a stumble
+  until the right key, the advice is about the stumble instead.
 - Ctrl-Z pauses the run, and so does a terminal that's too small. A pause hides the path.
 - A freeze is measured from the last frame or key before it, which can add up to 33 ms. Results stay
   on the screen through it. A run with no hop yet comes back on the instructions, as after P.
@@ -75,7 +75,7 @@ These hold in a practice as well as in a run.
   time for the speed all carry on. Digits do nothing during a run.
 - A digit replaces any shift that's waiting, so the digit of the player's own scale takes one back,
   as B does. While a shift of more than one scale waits, the advice names that scale. It doesn't say
-  how far off the boundary is, since that's past the fog.
+  how far off the boundary is, since that's past the fog. From scale 0 to scale 9, it can be 88 hops.
 - A digit doesn't shift from a stumble until the right key, in a pause, in a freeze or while the
   terminal is too small, just as Space and B don't. Like them, it does shift in a freeze that began
   on a screen with "Q quit", once an earlier key has put the player on the path.

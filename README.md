@@ -24,7 +24,7 @@ It needs a UTF-8 terminal of at least 64 by 19, and it saves nothing.
 | Key | What it does |
 |-|-|
 | L, S | Hops a long or a short tile |
-| Space or ↑ | Shifts up, now or at the end of the group that you're in |
+| Space or ↑ | Shifts up, now or after your next hop |
 | B or ↓ | Shifts down, or takes back a shift that's waiting |
 | P | Pauses, and shows the instructions |
 | Enter | Starts, carries on, or runs again |

@@ -78,7 +78,7 @@ fn advice(run: Run) -> (Text, Style) {
     :ready if not run.is_practice() => ("The tide waits for your first hop.", ink.plain)
     :dazed(_) => ("You stumbled! That tile is {next.name}.", ink.danger)
     :stumbled => ("That tile is {next.name}. Press {next.letter} to go on.", ink.strong)
-    _ if run.waiting_scale == above => ("Shifting up at the end of this group.", ink.good)
+    _ if run.waiting_scale == above => ("Shifting up after your next hop.", ink.good)
     _ if run.waiting_scale is some(target) =>
       ("Shifting up to scale {target}, where its next group begins.", ink.good)
     _ if run.is_practice() and run.can_shift_up() => ("Space shifts up to scale {above}.", ink.good)

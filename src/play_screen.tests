@@ -301,7 +301,7 @@ test "the advice says what Space will do, at every scale" {
   expect screen.contains("Space shifts up to scale {scale + 1}, at ")
   screen = game.press(" ")
   if tile == "S" {
-    expect screen.contains("Shifting up at the end of this group.") and screen.contains("[{scale}]")
+    expect screen.contains("Shifting up after your next hop.") and screen.contains("[{scale}]")
     screen = game.hop()
   }
 
@@ -316,12 +316,8 @@ fn promised_shift(screen: Str, scale: Int, position: Int) -> (Int, Int) {
     return (target, model.next_boundary(target, position))
   }
 
-  match advice {
-    "Shifting up after your next hop." => (scale + 1, model.next_boundary(scale, position + 1))
-    "Shifting up at the end of this group." =>
-      (scale + 1, model.next_boundary(scale + guide_heights[scale], position + 1))
-    else => panic("this test doesn't know where that is: {advice}")
-  }
+  expect advice == "Shifting up after your next hop."
+  (scale + 1, model.next_boundary(scale, position + 1))
 }
 
 test "a waiting shift comes exactly where the advice says that it will" {

@@ -32,7 +32,7 @@ test "a stumble ends the streak, counts once, and shows the working until the ri
 test "a shift waits for a shared boundary, and doesn't break the streak" {
   var game = Game.practicing(5)
   waiting = game.press(" ")
-  expect waiting.contains("[5]") and waiting.contains("Shifting up at the end of this group.")
+  expect waiting.contains("[5]") and waiting.contains("Shifting up after your next hop.")
   shifted = game.press("s")
   expect has_header(shifted, 8, 1) and shifted.contains("[6]")
   expect has_header(game.press("l"), 29, 2)
@@ -190,7 +190,7 @@ test "inside a group of its scale, a digit waits for the end of that group, and 
   }
 
   expect is_at(screen, 4, 8, 8) and not screen.contains("Shifting")
-  expect game.press("5").lines()[14] == "Shifting up at the end of this group."
+  expect game.press("5").lines()[14] == "Shifting up after your next hop."
   expect not game.press("4").contains("Shifting") and is_at(game.press("s"), 4, 13, 9)
 }
 

@@ -41,7 +41,7 @@ test "the screen says when a scale opens, and when a shift is waiting" {
   expect game.press("lsllsls").contains("Scale 1 opens at a faster pace.")
   expect game.press("ll").contains("Space shifts up to scale 1, at 1.1 taps a second.")
   waiting = game.press(" ")
-  expect waiting.contains("Shifting up at the end of this group.") and waiting.contains("[0] 1  · ")
+  expect waiting.contains("Shifting up after your next hop.") and waiting.contains("[0] 1  · ")
   expect game.press("s").contains(" 0 [1] · ")
 }
 
@@ -259,7 +259,7 @@ test "hops that are typed in a freeze do nothing, and a shift goes on waiting" {
   expect game.freeze(2s, "lls").contains("Paused")
   screen = game.press("\r")
   expect screen.contains("Distance 9") and screen.contains("Lives ♥♥♥♥♥")
-  expect screen.contains("Shifting up at the end of this group.")
+  expect screen.contains("Shifting up after your next hop.")
   shifted = game.press("s")
   expect shifted.contains("Distance 10") and shifted.contains(" 0 [1] · ")
 }
