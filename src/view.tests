@@ -98,6 +98,17 @@ test "keys that were meant for the path don't dismiss the results" {
   expect game.session.has_quit()
 }
 
+test "keys just behind Q don't throw away the results, even if they're all typed in a stop" {
+  var game = Game.launch((64, 19))
+  _ = game.press(each("\r", "0") + "lsllslsl")
+  keys = each("qq", "q\r", "q3", "qq\r3")
+  results = if each(false, true) { game.freeze(800ms, keys) } else { game.press(keys) }
+  expect not game.session.has_quit() and reading.counts(results, "Total") == [8, 8, 0]
+  _ = game.wait(700ms)
+  _ = game.press("q")
+  expect game.session.has_quit()
+}
+
 test "a Q that's pressed just as the tide arrives shows the results, and doesn't quit" {
   var game = Game.new()
   _ = game.press("lsl")
