@@ -453,43 +453,79 @@ test "a freeze of up to a second is like standing still" (
   expect game.freeze(time) == still.wait(time) and game.app.run == still.app.run
 }
 
-// Ends a run by the tide or by the last stumble, and draws no frame afterward.
-fn Game.lose(edit self, is_caught: Bool) {
-  _ = @hop()
-  if is_caught {
-    _ = @wait(@app.run.lead - 100ms)
-    return @session.advance(100ms)
-  }
+type End = tide | last_stumble | q(state: u8) | q_in_practice(state: u8)
 
-  while @app.run.lives > 1 {
-    _ = @press(wrong_key(self))
-    _ = @wait(1s)
-    _ = @hop()
-  }
+// Returns a game that has just ended, with no frame drawn since, and what its results will say.
+fn game_ended_by(end: End, scale: Scale) -> (Game, Text) {
+  var game = if end is :q_in_practice(_) { Game.practicing(scale) } else { Game.at(scale) }
+  _ = game.hop()
+  match end {
+    :tide => {
+      _ = game.wait(game.app.run.lead - 100ms)
+      game.session.advance(100ms)
+      (game, "The tide caught you at scale {scale}.")
+    }
+    :last_stumble => {
+      while game.app.run.lives > 1 {
+        _ = game.stumble()
+        _ = game.hop()
+      }
 
-  @session.send_keys(wrong_key(self))
+      game.session.send_keys(wrong_key(game))
+      (game, "your last life.")
+    }
+    :q(state) | :q_in_practice(state) => {
+      game.session.send_keys(["", wrong_key(game), "p"][state % 3] + "q")
+      (game, if end is :q(_) { "You stopped at scale {scale}." } else { "You practiced" })
+    }
+  }
 }
 
-test "results that come unasked stay for 0.6 seconds whatever is pressed, and then can be left" (
+// What can come between a key and the next. Only a wait is time in which the player sees the game.
+type Gap = wait(u8) | too_small(u8)
+
+// Returns how much of `time_left` the gap used up, which is never all of it.
+fn Game.sit_through(edit self, gap: Gap, time_left: Duration) -> Duration {
+  match gap {
+    :wait(length) => {
+      time = min(1ms * Int(length), time_left - 1ms)
+      _ = @wait(time)
+      _ = @press("x")  // This stands in for a frame, which may not be due yet.
+      return time
+    }
+    :too_small(length) => {
+      @session.resize((50, 24))
+      _ = @screen()
+      _ = @wait(40ms + 10ms * Int(length))
+      _ = @press("x")
+      @session.resize((80, 24))
+      _ = @screen()
+    }
+  }
+
+  0s
+}
+
+test "however a game ends, its results stay for 0.6 seconds whatever is pressed, and then can be left" (
   scale: Scale,
-  is_caught: Bool,
-  presses: List<(Press, u8)>,
-  is_quitting: Bool,
+  end: End,
+  presses: List<(Press, Gap)>,
+  leaving_key: u8,
 ) {
-  var game = Game.at(scale), time_left = 600ms
-  game.lose(is_caught)
-  ending = if is_caught { "The tide caught you at scale {scale}." } else { "your last life." }
-  for (press, time) in presses {
+  (ended, ending) = game_ended_by(end, scale)
+  var game = copy ended, time_left = 600ms
+  for (press, gap) in presses {
     expect game.press(press.keys()).contains(ending) and not game.session.has_quit()
-    gap = min(1ms * Int(time), time_left - 1ms)
-    _ = game.wait(gap)
-    time_left -= gap
+    time_left -= game.sit_through(gap, time_left)
   }
 
   _ = game.screen()
-  expect game.wait(time_left).contains(ending)
-  screen = game.press(if is_quitting { "q" } else { "\r" })
-  expect if is_quitting { game.session.has_quit() } else { screen.contains("Distance 0") }
+  _ = game.wait(time_left - 1ms)
+  key = ["q", "\r", "3"][leaving_key % 3]
+  expect game.press(key).contains(ending) and not game.session.has_quit()
+  expect game.wait(1ms).contains(ending)
+  screen = game.press(key)
+  expect if key == "q" { game.session.has_quit() } else { screen.contains("Distance 0") }
 }
 
 type Action = right_keys(u8) | key(u8) | wait(u8) | resize(u8, u8)
