@@ -28,6 +28,8 @@ These hold in a practice as well as in a run.
 12. A digit on the path never ends or restarts my practice, and never counts as a hop or a stumble.
 13. After a digit, the fog, the top row and the working are those of the scale that I'm at.
 14. A waiting shift comes exactly where the advice says that it will.
+15. However a run or a practice ends, its results stay up for 0.6 seconds in which the game is
+    running, whatever I press but Ctrl-C or Ctrl-Z.
 
 ## Other rules
 - Distance counts the tiles of scale 0, and a long and a short each count as one.
@@ -56,7 +58,7 @@ These hold in a practice as well as in a run.
   a run or a practice and then paused or ended it, the rest act as if the freeze had begun during
   it, because of rule 7.
 - Every key but Ctrl-C and Ctrl-Z is ignored while the terminal is too small, and for 0.6 seconds
-  after the tide or the last stumble ends a run.
+  after a run or a practice ends, by Q too. Those don't run out while the terminal is too small.
 - A terminal of fewer than 74 columns shows less of the path behind the player, and never less ahead.
   So the tide's warning is coarser there, at about 0.7 seconds a column in a terminal of 64. Just
   after a hop, the furthest tile may still be sliding in from the edge.

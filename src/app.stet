@@ -1,11 +1,15 @@
 // The state of the program, and what the player can do to it. There are no ports here, so the
 // caller says what time it is.
 import ./path { Tile, is_boundary }
-import ./run { Run, Scale, daze_time, is_same_but_for_scale, starting_lives }
+import ./run { Run, Scale, is_same_but_for_scale, starting_lives }
 import ./scene { Hop }
 
 // A longer gap between events means that the game was frozen, since it draws many frames a second.
 const longest_gap = 1s
+
+// The results ignore keys for this long, since some that were meant for the run may be on their
+// way.
+const min_time_on_results = 600ms
 
 pub type App {
   pub readonly run: Run = Run.new(),
@@ -15,8 +19,8 @@ pub type App {
   pub readonly now: Duration = 0s,
   // How long the machine had been on by then. Unlike `now`, this counts the time that it slept.
   uptime: Duration = 0s,
-  // This keeps up with `now` until the run is over, and is then the time when it ended.
-  played_until: Duration = 0s,
+  // How long the player has had to look at this run's results.
+  time_on_results: Duration = 0s,
   // True from the end of a freeze until the clock next moves. The keys that were typed in the
   // freeze all arrive at that instant, before the player can see what any did.
   is_waking: Bool = false,
@@ -29,6 +33,16 @@ pub type App {
 }
   // The results are never paused.
   claim if @is_paused { @run.status is not :over(_) }
+  // **The results stay** until they've been up for 0.6 seconds, however the run ended.
+  claim if @run.status is not :over(_) { @time_on_results == 0s }
+  claim every method {
+    if old @run.status is :over(_) and old @time_on_results < 600ms { @run == old @run }
+  }
+  claim every method {
+    if @time_on_results > old @time_on_results {
+      old @run.status is :over(_) and @time_on_results - old @time_on_results <= @now - old @now
+    }
+  }
   // **A pause** freezes the run, whatever is pressed and however long it lasts.
   claim every method {
     if old @is_paused and @is_paused { @run == old @run }
@@ -58,7 +72,7 @@ pub type App {
     if @is_waking and not old @is_waking { @now - old @now > 1s or @uptime - old @uptime > 1s }
   }
   // **Nothing is lost unseen.** If a run is left in that instant, the keys behind are held back,
-  // and they stay so until the clock moves. After a last stumble, `has_just_lost` does that job.
+  // and they stay so until the clock moves. After a last stumble, the rule above does that job.
   claim every method {
     if @is_waking and (old @is_thawing or (old self).is_in_run()) {
       @is_thawing or @is_in_run() or @run.status is :over(:out_of_lives)
@@ -80,7 +94,7 @@ pub fn App.was_frozen_until(self, now: Duration, uptime: Duration) -> Bool {
   now - @now > longest_gap or uptime - @uptime > longest_gap
 }
 
-pub fn App.advance_to(edit self, now: Duration, uptime: Duration) {
+pub fn App.advance_to(edit self, now: Duration, uptime: Duration, is_visible: Bool) {
   spec is_freeze = now - old @now > 1s or uptime - old @uptime > 1s
 
   claim @now == now and @uptime == uptime
@@ -95,6 +109,8 @@ pub fn App.advance_to(edit self, now: Duration, uptime: Duration) {
     @run.lead == max(old @run.lead - (now - old @now), 0s)
   }
 
+  claim if not is_visible { @time_on_results == old @time_on_results }
+
   // A stumble never leaves the player stuck.
   claim if not @is_paused and old @run.status is :dazed(left) and now - old @now >= left {
     @run.status is :stumbled
@@ -107,7 +123,7 @@ pub fn App.advance_to(edit self, now: Duration, uptime: Duration) {
     (@is_waking, @is_thawing) = (false, false)
   }
 
-  if @run.status is not :over(_) { @played_until = now }
+  if @run.status is :over(_) and is_visible { @time_on_results += now - @now }
   if not @is_paused { @run.pass_time(now - @now) }
   (@now, @uptime) = (now, uptime)
 }
@@ -119,15 +135,25 @@ fn App.is_in_run(self) -> Bool {
 
 // Quitting forgets the best run, and a practice replaces this one, so either has to be what the
 // player's screen offered.
-pub fn App.can_leave(self) -> Bool { not @is_in_run() and not @is_thawing }
+pub fn App.can_leave(self) -> Bool {
+  claim result == @offers_leaving()
+
+  is_too_soon = @run.status is :over(_) and @time_on_results < min_time_on_results
+  not @is_in_run() and not @is_thawing and not is_too_soon
+}
+
+// True on results that the player has had time to see, and on the instructions before any hop or
+// stumble.
+spec fn App.offers_leaving(self) -> Bool {
+  not @is_thawing and match @run.status {
+    :over(_) => @time_on_results >= 600ms
+    :ready => @is_paused
+    else => false
+  }
+}
 
 // Whether hops and shifts reach the run.
 fn App.is_playing(self) -> Bool { not @is_paused and not @is_thawing }
-
-// True while keys that were meant for the run may still be on their way.
-pub fn App.has_just_lost(self) -> Bool {
-  @run.status is :over(:caught | :out_of_lives) and @now - @played_until < daze_time
-}
 
 pub fn App.hop(edit self, key: Tile) {
   spec next = (old @run).next_group()
@@ -176,7 +202,6 @@ pub fn App.shift_down(edit self) {
 
 // A digit starts a practice where the screen offers one, and otherwise it's a shift.
 pub fn App.choose_scale(edit self, scale: Scale) {
-  spec is_offered = old @run.status is :over(_) or (old @run.status is :ready and old @is_paused)
   spec is_on_path = not old @is_paused and old @run.status is not :over(_)
   spec shifts = is_on_path
     and not old @is_thawing
@@ -186,7 +211,7 @@ pub fn App.choose_scale(edit self, scale: Scale) {
   // **A digit on the path** changes nothing but the scale, or the shift that's waiting.
   claim if is_on_path { is_same_but_for_scale(@run, old @run) and not @is_paused }
 
-  claim if is_offered and not old @is_thawing {
+  claim if (old self).offers_leaving() {
     @run == Run.new_practice(scale) and not @is_paused
   } else if not shifts {
     self == old self
@@ -224,7 +249,7 @@ spec fn counts_toward_best(run: Run) -> Bool {
 
 // Ends a pause, or begins a new run if this one is over and the player could see its results.
 pub fn App.carry_on(edit self) {
-  spec runs_again = old @run.status is :over(_) and not old @is_thawing
+  spec runs_again = old @run.status is :over(_) and (old self).offers_leaving()
 
   claim not @is_paused
   claim @run == if runs_again { Run.new() } else { old @run }
@@ -236,13 +261,11 @@ pub fn App.carry_on(edit self) {
   }
 
   @is_paused = false
-  if @run.status is :over(_) and not @is_thawing { @begin(Run.new()) }
+  if @run.status is :over(_) and @can_leave() { @begin(Run.new()) }
 }
 
 pub fn App.start_practice(edit self, scale: Scale) {
-  // It starts only from the results, or from the instructions before any hop or stumble.
-  spec starts = not old @is_thawing
-    and (old @run.status is :over(_) or (old @run.status is :ready and old @is_paused))
+  spec starts = (old self).offers_leaving()
 
   claim if starts { @run == Run.new_practice(scale) and not @is_paused } else { self == old self }
   claim if starts and counts_toward_best(old @run) {
@@ -255,12 +278,12 @@ pub fn App.start_practice(edit self, scale: Scale) {
 }
 
 fn App.begin(edit self, take next: Run) {
-  require not @is_thawing, next.status is :ready
+  require @can_leave(), next.status is :ready
 
   was_played = @run.distance > 0 or @run.lives < starting_lives
   if was_played and not @run.is_practice() {
     @earlier_best = max(@earlier_best else 0, @run.distance)
   }
 
-  (@run, @is_paused, @last_hop) = (next, false, none)
+  (@run, @is_paused, @last_hop, @time_on_results) = (next, false, none, 0s)
 }

@@ -61,6 +61,16 @@ pub fn Game.press(edit self, keys: Str) -> Text {
   frame.text()
 }
 
+// Presses these keys, and after each Q waits until the results take keys.
+pub fn Game.play(edit self, keys: Str) -> Text {
+  for key in keys.chars {
+    _ = @press("{key}")
+    if key == 'q' { _ = @wait(700ms) }
+  }
+
+  @screen()
+}
+
 // Stands still while the game runs. It draws fewer frames than the real one, to keep tests quick.
 pub fn Game.wait(edit self, time: Duration) -> Text {
   var time_left = time

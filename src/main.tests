@@ -16,7 +16,8 @@ test "q quits, and the terminal is put back" {
   // If the q were lost, the program would rightly keep running.
   run_as_written()
   Stdin.after(1s, "\rl")
-  Stdin.after(2s, "qq")
+  Stdin.after(2s, "q")
+  Stdin.after(3s, "q")
   expect main() == 0 and Terminal.mode is :normal
   expect Stdout.out.contains("Distance")
 }
@@ -32,16 +33,25 @@ test "q quits from the instructions, or from the results of a run with no hops" 
 test "the launch isn't a freeze, however long the machine has been on" {
   run_as_written()
   Process.time_asleep = 8h
-  Stdin.after(1ms, "\rlq5")
+  Stdin.after(1ms, "\rlp\rsq")
   Stdin.after(1s, "q")
-  Stdin.after(2s, "q")
-  expect main() == 0 and Stdout.out.contains("Practice")
+  expect main() == 0 and Stdout.out.contains("Total          2")
 }
 
 test "Ctrl-C isn't a success" {
   run_as_written()
   Stdin.after(1s, "\x03")
   expect main() == 130
+}
+
+test "Ctrl-C and Ctrl-Z work on results that have only just appeared" {
+  run_as_written()
+  Stdin.after(1s, "\rlq")
+  Stdin.after(1100ms, "\x1a")
+  Stdin.after(1200ms, "\x03")
+
+  // It enters the alternate screen again when it comes back from Ctrl-Z.
+  expect main() == 130 and Stdout.out.utf8_lossy().count("\x1b[?1049h") == 2
 }
 
 test "Ctrl-C quits in a terminal that's too small, as the message says" {

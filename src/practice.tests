@@ -176,7 +176,7 @@ test "a digit does nothing in a run, and starts a practice wherever the last lin
   var game = Game.launch((64, 19))
   screen = game.press("\rlsllslsl1")
   expect screen.contains("Distance 8 ") and screen.contains("[0]") and screen.contains("Lives")
-  results = game.press("q3p5sq")
+  results = game.play("q3p5sq")
   expect results.lines()[1] == "You practiced from scale 5."
   expect reading.counts(results, "Total") == [8, 1, 0]
 }

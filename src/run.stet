@@ -11,7 +11,7 @@ pub type Scale = Int where 0 <= it <= top_scale
 pub const starting_lives = 5
 
 // A fast player's next keys are already on their way when they stumble, so those are ignored.
-pub const daze_time = 600ms
+const daze_time = 600ms
 
 // The tide is never further behind than this, so an easy stretch can't pay for a hard one.
 pub const max_lead = 5s

@@ -46,7 +46,7 @@ pub fn show(edit app: App, uptime: Duration) {
       catch_up(edit app, uptime, fits)
 
       // A key mustn't act on a screen that the player hasn't seen. Ctrl-C and Ctrl-Z still work.
-      if not fits or app.has_just_lost() { return false }
+      if not fits { return false }
 
       // The key goes on to suspend the program, and the player will need a moment when it's back.
       if event is :key(:char('z'), :ctrl) { app.pause() }
@@ -69,7 +69,7 @@ fn is_frame_due(app: App, uptime: Duration) -> Bool {
 // The game only goes on while the player can see it.
 fn catch_up(edit app: App, uptime: Duration, is_visible: Bool) {
   if not is_visible { app.pause() }
-  app.advance_to(ui.elapsed(), uptime)
+  app.advance_to(ui.elapsed(), uptime, is_visible)
 }
 
 fn obey(edit app: App, command: Command) {

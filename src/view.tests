@@ -91,7 +91,7 @@ test "the results show the tiles, hops and stumbles at each scale" {
 
 test "keys that were meant for the path don't dismiss the results" {
   var game = Game.new()
-  results = game.press("lsq")
+  results = game.play("lsq")
   expect results.contains("You stopped at scale 0.") and game.press("lsl b") == results
   expect not game.session.has_quit()
   _ = game.press("q")
@@ -144,15 +144,15 @@ fn total(results: Str) -> Text {
 
 test "Q before a run's first hop shows the results, and keeps the best run" {
   var game = Game.new()
-  results = game.press("lsllslslq\rq")
+  results = game.play("lsllslslq\rq")
   expect not game.session.has_quit() and results.contains("You stopped at scale 0.")
   expect total(results) == "Total 0 0 0 Your best is 8."
-  expect total(game.press("\rlsllslsllslq")) == "Total 11 11 0 A new best! The last was 8."
+  expect total(game.play("\rlsllslsllslq")) == "Total 11 11 0 A new best! The last was 8."
 }
 
 test "Q before the very first hop shows empty results, and another Q quits" {
   var game = Game.new()
-  results = game.press("q")
+  results = game.play("q")
   expect not game.session.has_quit() and total(results) == "Total 0 0 0"
   expect words_by_line(results)[3..13] == List.filled_by(10, scale => "{scale} 0 0 0")
   _ = game.press("q")
@@ -162,28 +162,28 @@ test "Q before the very first hop shows empty results, and another Q quits" {
 test "a run that's ended before its first hop doesn't become the best, though a stumble does" {
   (keys, expected) = each(("", "Total 1 1 0"), ("s", "Total 1 1 0 A new best! The last was 0."))
   var game = Game.new()
-  expect total(game.press(keys + "q\rlq")) == expected
+  expect total(game.play(keys + "q\rlq")) == expected
 }
 
 test "Q quits from the instructions before a run's first hop" {
   var game = Game.launch((80, 24))
-  expect game.press(each("", "\rp", "\rlq\rp")).contains("Q quit")
+  expect game.play(each("", "\rp", "\rlq\rp")).contains("Q quit")
   _ = game.press("q")
   expect game.session.has_quit()
 }
 
 test "a new run begins just as the first did" {
   var fresh = Game.new(), game = Game.new()
-  expect game.press("lsllslsl llq\r") == fresh.screen()
+  expect game.play("lsllslsl llq\r") == fresh.wait(700ms)
 }
 
 test "Enter starts again only after a run, and the best run is remembered" {
   var game = Game.new()
   expect game.press("lsl\r").contains("Distance 3")
-  expect game.press("q\r").contains("Distance 0")
-  expect game.press("lq").contains("Your best is 3.")
-  expect game.press("\rlslq").contains("Your best is 3.")
-  expect game.press("\rlsllq").contains("A new best! The last was 3.")
+  expect game.play("q\r").contains("Distance 0")
+  expect game.play("lq").contains("Your best is 3.")
+  expect game.play("\rlslq").contains("Your best is 3.")
+  expect game.play("\rlsllq").contains("A new best! The last was 3.")
 }
 
 test "the last stumble says which key was right" {
@@ -245,7 +245,7 @@ test "a digit doesn't shift while the terminal is too small" {
 test "Q and Enter can't throw away a run or its results while the terminal is too small" {
   (before, unseen) = each(("", "qq"), ("", "q\r"), ("q", "q"), ("q", "\r"))
   var game = Game.new()
-  _ = game.press("lsl" + before)
+  _ = game.play("lsl" + before)
   game.session.resize((50, 24))
   _ = game.screen()
   _ = game.press(unseen)
@@ -280,6 +280,7 @@ test "a Q that's typed in a freeze ends the run, and no key behind it throws the
   _ = game.press("lsllslsl" + each("", "p"))
   results = game.freeze(2s, each("q", "qq", "q\r"), are_keys_late: each(false, true))
   expect not game.session.has_quit() and total(results) == "Total 8 8 0"
+  _ = game.wait(700ms)
   _ = game.press("q")
   expect game.session.has_quit()
 }
@@ -287,7 +288,7 @@ test "a Q that's typed in a freeze ends the run, and no key behind it throws the
 test "a Q that's typed in a freeze before the first hop does what the frozen screen says" {
   (keys, quits) = each(("", false), ("p", true), ("q", true))
   var game = Game.new()
-  _ = game.press("lsllslslq\r" + keys)
+  _ = game.play("lsllslslq\r" + keys)
   screen = game.freeze(2s, "q")
   expect game.session.has_quit() == quits
   if not quits { expect total(screen) == "Total 0 0 0 Your best is 8." }
@@ -295,17 +296,18 @@ test "a Q that's typed in a freeze before the first hop does what the frozen scr
 
 test "a run or a practice that's begun and ended in a freeze keeps its results" {
   var game = Game.launch((64, 19))
-  _ = game.press(each("", "\rlq", "5sq"))
+  _ = game.play(each("", "\rlq", "5sq"))
   (keys, counts) = each(("5sq", [8, 1, 0]), ("\rlsq", [2, 2, 0]))
   results = game.freeze(2s, keys + each("7", "q", "\r"), are_keys_late: each(false, true))
   expect not game.session.has_quit() and reading.counts(results, "Total") == counts
+  _ = game.wait(700ms)
   expect game.press("7").contains("[7]")
 }
 
 test "a digit that's typed in a freeze starts a practice only if the frozen screen offered one" {
   (keys, scale) = each(("", 7), ("3p", 7), ("3q", 7), ("3", 3), ("3lp", 3), ("\r", 0))
   var game = Game.launch((64, 19))
-  _ = game.press(keys)
+  _ = game.play(keys)
   _ = game.freeze(2s, each("7", "7p5"))
   expect game.press("\r").contains("[{scale}]")
 }
@@ -328,7 +330,7 @@ test "a freeze of a second or less is ordinary time" {
 
 test "the results stay on the screen through a freeze" {
   var game = Game.new()
-  results = game.press("lsllslslq")
+  results = game.play("lsllslslq")
   expect game.freeze(6s) == results and total(results) == "Total 8 8 0"
 }
 
@@ -386,7 +388,8 @@ test "while the terminal is too small, no key but Ctrl-C and no wait changes the
 fn game_in_state(scale: Scale, is_practice: Bool, state: u8, wait: u8) -> Game {
   var game = if is_practice { Game.practicing(scale) } else { Game.at(scale) }
   _ = game.hop()
-  _ = game.press(keys_to_each_state(game)[state % 5])
+  keys = keys_to_each_state(game)[state % 5]
+  _ = if keys == "q" { game.press(keys) } else { game.play(keys) }
   _ = game.wait(50ms * (Int(wait) % 110))
   game
 }
@@ -615,8 +618,8 @@ test "on every screen, each key that the last line names does what that line say
       }
     }
 
-    // Another test says exactly when a loss makes the game ignore keys.
-    if game.app.has_just_lost() { continue }
+    // Another test says exactly how long the results ignore keys.
+    if game.app.run.status is :over(_) { _ = game.wait(600ms) }
     for key in reading.named_keys(game.screen()) {
       var trial = copy game
       trial.expect_effect_of(key)
@@ -661,8 +664,8 @@ test "a practice that's paused before its first hop can be gone back to, or swap
 
 test "a run that's left by a digit counts toward the best, and a practice doesn't" {
   var game = Game.launch((64, 19))
-  _ = game.press("\rlsllslslq")
-  results = game.press("8lslq")
+  _ = game.play("\rlsllslslq")
+  results = game.play("8lslq")
   expect reading.counts(results, "Total") == [144, 3, 0]
   expect not results.contains("best") and not results.contains("Speed")
   expect results.ends_with("\nEnter run   0-9 practice   Q quit")
@@ -680,16 +683,16 @@ test "whatever is done in a practice, the next run and its results are as if it 
   keys: Keys,
 ) {
   var game = Game.launch((64, 19))
-  _ = game.press(["", "\rq", "\rsq", "\rlsllslslq"][earlier_run % 4])
+  _ = game.play(["", "\rq", "\rsq", "\rlsllslslq"][earlier_run % 4])
   var unpracticed = copy game
   _ = game.press("{scale}")
   for key in keys {
-    _ = game.press(["l", "s", "l", "s", " ", "b", "p\r", "q{key % 10}", "{key % 10}"][key % 9])
+    _ = game.play(["l", "s", "l", "s", " ", "b", "p\r", "q{key % 10}", "{key % 10}"][key % 9])
     _ = game.wait(250ms)
-    _ = unpracticed.wait(250ms)
   }
 
-  _ = game.press("q")
+  _ = game.play("q")
+  _ = unpracticed.wait(game.app.now - unpracticed.app.now)
   for key in "\r lsllslsl lq".chars { expect game.press("{key}") == unpracticed.press("{key}") }
 
   expect game.app.run == unpracticed.app.run

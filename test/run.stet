@@ -41,6 +41,15 @@ fn Player.hop(edit self, keys: Str, scale: Int) {
   }
 }
 
+// Waits until the game takes keys again, and reads what it draws meanwhile.
+fn Player.take_a_moment(edit self) {
+  end = Clock.monotonic() + 1s
+  while Clock.monotonic() < end {
+    output = tasks.limit_waits(100ms, () => @terminal.next()) catch _ { none }
+    if output is some(bytes) { _ = @screen.push(bytes) }
+  }
+}
+
 // Stops the program for two seconds, and types these keys meanwhile.
 fn Player.freeze(edit self, child: exec.Child, keys: Str) {
   if Exec.signal(child, :stop, false) is not :done { panic("it can't be stopped") }
@@ -84,14 +93,16 @@ fn main() {
     player.wait_for(text)
   }
 
-  _ = tasks.sleep(1s)  // The results ignore keys at first.
+  player.take_a_moment()
   player.terminal.add("\rlsllslsll ".bytes)
   player.wait_for("Shifting up")
   player.freeze(child, "lls")
   player.wait_for("Paused")
   player.terminal.add("\rs".bytes)
   for text in ["Distance 10", "Lives ♥♥♥♥♥", "[1]"] { player.wait_for(text) }
-  player.terminal.add("q0{" ".repeat(top_scale)}".bytes)
+  player.terminal.add("q".bytes)
+  player.take_a_moment()
+  player.terminal.add("0{" ".repeat(top_scale)}".bytes)
   player.distance = 0
   player.hop(path, top_scale)
   player.terminal.add("s".bytes)
@@ -106,6 +117,7 @@ fn main() {
   }
 
   // Each 9 comes one tile into a group, so it waits for as long as a shift can.
+  player.take_a_moment()
   player.terminal.add("0".bytes)
   player.distance = 0
   for letter in path[..13].chars {
@@ -128,6 +140,7 @@ fn main() {
     player.wait_for(text)
   }
 
+  player.take_a_moment()
   player.terminal.add("q".bytes)
 
   // Read to the end, since it can't end while the terminal's buffer is full.
