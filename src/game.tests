@@ -5,7 +5,8 @@ import ./app { App }
 import ./run { Scale }
 import ./view
 
-const time_between_frames = 500ms
+// A gap of more than 0.2 seconds is a stop, and a frame can be overdue when a wait begins.
+const time_between_frames = 150ms
 
 pub data Game { app: App, session: ui.Session }
 

@@ -328,6 +328,29 @@ test "a freeze of a second or less is ordinary time" {
   expect game.press("l").contains("Distance 9")
 }
 
+test "hops that are typed in a stop just after a stumble are ignored" {
+  var game = Game.new((64, 19))
+  _ = game.press("lsllslsl" + "s")
+  _ = game.wait(50ms)
+  screen = game.freeze(700ms, "ll")
+  expect screen.contains("Distance 8 ") and screen.contains("Lives ♥♥♥♥·")
+  _ = game.wait(700ms)
+  after = game.press("l")
+  expect after.contains("Distance 9 ") and after.contains("Lives ♥♥♥♥·")
+}
+
+test "a key that's typed in a stop or a freeze just after the tide leaves the results up" {
+  var game = Game.new((64, 19))
+  _ = game.press("lsllslsl")
+  results = game.wait(5s)
+  _ = game.wait(50ms)
+  expect game.freeze(each(800ms, 1500ms), each("q", "\r", "3")) == results
+  expect not game.session.has_quit() and total(results) == "Total 8 8 0"
+  _ = game.wait(700ms)
+  _ = game.press("q")
+  expect game.session.has_quit()
+}
+
 test "the results stay on the screen through a freeze" {
   var game = Game.new()
   results = game.play("lsllslslq")
