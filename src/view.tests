@@ -507,8 +507,8 @@ fn game_ended_by(end: End, scale: Scale) -> (Game, Text) {
   }
 }
 
-// What can come between a key and the next. Only a wait is time in which the player sees the game.
-type Gap = wait(u8) | too_small(u8)
+// What can come between a key and the next, which is typed during it if it's a stop.
+type Gap = wait(u8) | short_stop(u8) | stop(u8) | too_small(u8)
 
 // Returns how much of `time_left` the gap used up, which is never all of it.
 fn Game.sit_through(edit self, gap: Gap, time_left: Duration) -> Duration {
@@ -519,6 +519,12 @@ fn Game.sit_through(edit self, gap: Gap, time_left: Duration) -> Duration {
       _ = @press("x")  // This stands in for a frame, which may not be due yet.
       return time
     }
+    :short_stop(length) => {
+      time = min(200ms - 1ms * (Int(length) % 200), time_left - 1ms)
+      @session.advance(time)
+      return time
+    }
+    :stop(length) => @session.advance(min(200ms + 1us + 4ms * Int(length), 1s))
     :too_small(length) => {
       @session.resize((50, 24))
       _ = @screen()
@@ -545,13 +551,36 @@ test "however a game ends, its results stay for 0.6 seconds whatever is pressed,
     time_left -= game.sit_through(gap, time_left)
   }
 
-  _ = game.screen()
+  _ = game.press("x")
   _ = game.wait(time_left - 1ms)
   key = ["q", "\r", "3"][leaving_key % 3]
   expect game.press(key).contains(ending) and not game.session.has_quit()
   expect game.wait(1ms).contains(ending)
   screen = game.press(key)
   expect if key == "q" { game.session.has_quit() } else { screen.contains("Distance 0") }
+}
+
+test "after a stumble, hops are ignored for just 0.6 seconds in which the game is running" (
+  scale: Scale,
+  is_practice: Bool,
+  presses: List<(Bool, Gap)>,
+) {
+  var game = game_in_state(scale, is_practice, 1, 0), time_left = 600ms
+  (distance, lives) = (game.app.run.distance, game.app.run.lives)
+  right = game.app.run.next_group().tile.letter
+  for (is_long, gap) in presses {
+    expect game.press(if is_long { "l" } else { "s" }).contains("You stumbled!")
+    time_left -= game.sit_through(gap, time_left)
+    if gap is :too_small(_) { _ = game.press("\r") }
+  }
+
+  _ = game.press("x")
+  _ = game.wait(time_left - 1ms)
+  _ = game.press(right)
+  expect game.app.run.distance == distance
+  _ = game.wait(1ms)
+  _ = game.press(right)
+  expect game.app.run.distance > distance and game.app.run.lives == lives
 }
 
 type Action = right_keys(u8) | key(u8) | wait(u8) | resize(u8, u8)
