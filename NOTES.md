@@ -59,6 +59,8 @@ These hold in a practice as well as in a run.
   it, because of rule 7.
 - Every key but Ctrl-C and Ctrl-Z is ignored while the terminal is too small, and for 0.6 seconds
   after a run or a practice ends, by Q too. Those don't run out while the terminal is too small.
+- A stop of more than 0.2 seconds, as by `kill -STOP`, uses up none of the 0.6 seconds after a
+  stumble or an ending. A stop of a second or less is ordinary time for the tide.
 - A terminal of fewer than 74 columns shows less of the path behind the player, and never less ahead.
   So the tide's warning is coarser there, at about 0.7 seconds a column in a terminal of 64. Just
   after a hop, the furthest tile may still be sliding in from the edge.

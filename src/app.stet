@@ -4,7 +4,9 @@ import ./path { Tile, is_boundary }
 import ./run { Run, Scale, is_same_but_for_scale, starting_lives }
 import ./scene { Hop }
 
-// A longer gap between events means that the game was frozen, since it draws many frames a second.
+// The game draws many frames a second, so a gap between events that's longer than the first of
+// these was a stop, and one that's longer than the second was a freeze.
+const longest_frame = 200ms
 const longest_gap = 1s
 
 // The results ignore keys for this long, since some that were meant for the run may be on their
@@ -41,6 +43,13 @@ pub type App {
   claim every method {
     if @time_on_results > old @time_on_results {
       old @run.status is :over(_) and @time_on_results - old @time_on_results <= @now - old @now
+    }
+  }
+  // **A stop** of more than 0.2 seconds uses up none of that time, and none of a daze.
+  claim every method {
+    if @now - old @now > 200ms {
+      @time_on_results == old @time_on_results
+        and (old @run.status is not :dazed(_) or @run.status == old @run.status)
     }
   }
   // **A pause** freezes the run, whatever is pressed and however long it lasts.
@@ -109,12 +118,18 @@ pub fn App.advance_to(edit self, now: Duration, uptime: Duration, is_visible: Bo
     @run.lead == max(old @run.lead - (now - old @now), 0s)
   }
 
-  claim if not is_visible { @time_on_results == old @time_on_results }
-
-  // A stumble never leaves the player stuck.
-  claim if not @is_paused and old @run.status is :dazed(left) and now - old @now >= left {
-    @run.status is :stumbled
+  // Neither a stumble nor the results leave the player stuck.
+  spec running = if now - old @now > 200ms { 0s } else { now - old @now }
+  claim if not @is_paused and old @run.status is :dazed(left) {
+    if running < left {
+      @run.status is :dazed(rest) and rest == left - running
+    } else {
+      @run.status is :stumbled
+    }
   }
+
+  claim @time_on_results
+    == old @time_on_results + if old @run.status is :over(_) and is_visible { running } else { 0s }
 
   if @was_frozen_until(now, uptime) {
     @is_waking = true
@@ -123,8 +138,10 @@ pub fn App.advance_to(edit self, now: Duration, uptime: Duration, is_visible: Bo
     (@is_waking, @is_thawing) = (false, false)
   }
 
-  if @run.status is :over(_) and is_visible { @time_on_results += now - @now }
-  if not @is_paused { @run.pass_time(now - @now) }
+  time = now - @now
+  time_running = if time > longest_frame { 0s } else { time }
+  if @run.status is :over(_) and is_visible { @time_on_results += time_running }
+  if not @is_paused { @run.pass_time(time, stopped: time - time_running) }
   (@now, @uptime) = (now, uptime)
 }
 

@@ -57,6 +57,7 @@ pub fn Game.press(edit self, keys: Str) -> Text {
   if keys.ends_with("\x1a") and not @session.has_quit() {
     @session = ui.Session.new((frame.columns, frame.rows))
     @session.advance(@app.now)
+    _ = @frame()
   }
 
   frame.text()

@@ -293,9 +293,10 @@ pub fn Run.shift_to(edit self, scale: Scale) {
   }
 }
 
-// The tide waits for the first hop, and for a player who has stumbled.
-pub fn Run.pass_time(edit self, time: Duration) {
-  require time >= 0s
+// The tide waits for the first hop, and for a player who has stumbled. A daze doesn't wear off in
+// the part of the time for which the game was `stopped`.
+pub fn Run.pass_time(edit self, time: Duration, stopped: Duration = 0s) {
+  require 0s <= stopped <= time
 
   claim @distance == old @distance and @lives == old @lives
   claim @scale == old @scale and @waiting_scale == old @waiting_scale
@@ -309,7 +310,8 @@ pub fn Run.pass_time(edit self, time: Duration) {
   // Only the tide ends a run here, and a daze wears off when its time is up.
   claim match old @status {
     :hopping => @status is :hopping | :over(:caught)
-    :dazed(left) if time < left => @status is :dazed(rest) and rest == left - time
+    :dazed(left) if time - stopped < left =>
+      @status is :dazed(rest) and rest == left - (time - stopped)
     :dazed(_) => @status is :stumbled
     else => @status == old @status
   }
@@ -319,7 +321,8 @@ pub fn Run.pass_time(edit self, time: Duration) {
     :hopping if @is_practice() => {}
     :hopping if time < @lead => @lead -= time
     :hopping => (@lead, @status) = (0s, :over(:caught))
-    :dazed(left) => @status = if time < left { :dazed(left - time) } else { :stumbled }
+    :dazed(left) if time - stopped < left => @status = :dazed(left - (time - stopped))
+    :dazed(_) => @status = :stumbled
     :ready | :stumbled | :over(_) => {}
   }
 }

@@ -467,7 +467,7 @@ test "whatever is typed in a freeze during a run, it costs nothing and leaves th
   )
 }
 
-test "a freeze of up to a second is like standing still" (
+test "a stop of up to a second is like standing still, except to a daze" (
   scale: Scale,
   is_practice: Bool,
   state: u8,
@@ -476,7 +476,14 @@ test "a freeze of up to a second is like standing still" (
 ) {
   time = 50ms * (1 + Int(length) % 20)
   var game = game_in_state(scale, is_practice, state, wait), still = copy game
-  expect game.freeze(time) == still.wait(time) and game.app.run == still.app.run
+  status = game.app.run.status
+  (stopped, stood) = (game.freeze(time), still.wait(time))
+  if status is :dazed(_) and time > 200ms {
+    expect game.app.run.status == status and game.app.run.lead == still.app.run.lead
+    expect game.app.run.practice == still.app.run.practice
+  } else {
+    expect stopped == stood and game.app.run == still.app.run
+  }
 }
 
 type End = tide | last_stumble | q(state: u8) | q_in_practice(state: u8)
