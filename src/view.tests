@@ -320,6 +320,46 @@ test "an Enter that's typed in a freeze carries on, and the hops behind it still
   expect game.press("l").contains("Distance 9")
 }
 
+test "a hop that comes just after a freeze counts as typed in it, even after an Enter" {
+  var game = Game.new((64, 19))
+  _ = game.press("lsllslsl")
+  _ = game.freeze(1500ms, "\r")
+  _ = game.wait(100ms)
+  screen = game.press("s")
+  expect screen.contains("Distance 8 ") and screen.contains("Lives ♥♥♥♥♥")
+  _ = game.wait(700ms)
+  expect game.press("l").contains("Distance 9 ")
+}
+
+test "keys typed in a freeze that began just as another was pressed cost nothing" {
+  (keys, text) = each(("qq", "Total          9"), ("\rl", "Lives ♥♥♥♥♥"))
+  var game = Game.new((64, 19))
+  _ = game.press("lsllslsl" + "l")
+
+  // The game is stopped partway through that key, so its timers go off before it reads any more.
+  _ = game.freeze(1500ms)
+  expect game.press(keys).contains(text) and not game.session.has_quit()
+}
+
+// Types these keys in a freeze. The terminal hands over only 4,095 at a time.
+fn Game.flood(edit self, keys: Str) -> Text {
+  _ = @freeze(1500ms, keys[..4095])
+  @press(keys[4095..])
+}
+
+test "the last of very many keys in a freeze cost nothing either" {
+  var ended = Game.new((64, 19)), practice = Game.practicing(3)
+  _ = ended.press("lsllslsl")
+  var resumed = copy ended
+  results = ended.flood("q{"l".repeat(4200)}q")
+  expect not ended.session.has_quit() and total(results) == "Total 8 8 0"
+  screen = resumed.flood("\r{"s".repeat(5000)}")
+  expect screen.contains("Distance 8 ") and screen.contains("Lives ♥♥♥♥♥")
+  expect practice.flood("5".repeat(5000)).contains("Enter start")
+  _ = practice.wait(700ms)
+  expect practice.press("\r").contains("[3]")
+}
+
 test "a freeze of a second or less is ordinary time" {
   time = each(300ms, 1s)
   var game = Game.new()

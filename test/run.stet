@@ -13,6 +13,9 @@ const top_scale = 9
 // The terminal's buffers are small, so the screen is read after this many keys.
 const keys_at_once = 100
 
+// The terminal hands over about 4,000 keys at a time, so these take more than one turn.
+const flood_size = 5000
+
 type Player { terminal: net.ConnId, screen: tui.Pane, distance: Int = 0 }
 
 fn replace_letters(letters: Str, rounds: Int) -> Text {
@@ -98,7 +101,9 @@ fn main() {
   player.wait_for("Shifting up")
   player.freeze(child, "lls")
   player.wait_for("Paused")
-  player.terminal.add("\rs".bytes)
+  player.freeze(child, "\r{"l".repeat(flood_size)}")
+  player.take_a_moment()
+  player.terminal.add("s".bytes)
   for text in ["Distance 10", "Lives ♥♥♥♥♥", "[1]"] { player.wait_for(text) }
   player.terminal.add("q".bytes)
   player.take_a_moment()
@@ -107,7 +112,7 @@ fn main() {
   player.hop(path, top_scale)
   player.terminal.add("s".bytes)
   player.wait_for("[L] → [L]S → [L]SL → [L]SLLS → [L]SLLSLSL → [L]SLLSLSLLSLLS")
-  player.freeze(child, "q7")
+  player.freeze(child, "q{"7".repeat(flood_size)}q")
   for text in [
     "You practiced from scale 0.",
     "Total    832,040   10,946         1",
