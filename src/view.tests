@@ -630,6 +630,39 @@ test "after a stumble, hops are ignored for just 0.6 seconds in which the game i
   expect game.app.run.distance > distance and game.app.run.lives == lives
 }
 
+test "keys that come within 0.6 seconds of a freeze cost nothing, and the tide waits just that long" (
+  scale: Scale,
+  is_practice: Bool,
+  state: u8,
+  wait: u8,
+  presses: List<(u8, Gap)>,
+) {
+  var game = game_in_state(scale, is_practice, state, wait % 80), time_left = 600ms
+  if game.app.run.status is :over(_) { return }
+  (before, best) = (copy game.app.run, game.app.earlier_best)
+  game.session.advance(2s)
+  for (choice, gap) in presses {
+    _ = game.press(["l", "s", " ", "b", "p", "\r", "\r", "7", "q"][choice % 9])
+    time_left -= game.sit_through(gap, time_left)
+  }
+
+  _ = game.press("x")
+  _ = game.wait(time_left - 1ms)
+  _ = game.press("\rls b7")
+  run = copy game.app.run
+  expect not game.session.has_quit() and game.app.earlier_best == best
+  expect (run.position, run.lead, run.lives) == (before.position, before.lead, before.lives)
+  expect (run.scale, run.waiting_scale) == (before.scale, before.waiting_scale)
+  if run.status is not :hopping { return }
+
+  _ = game.wait(1ms)
+  var standing = copy game
+  _ = standing.wait(100ms)
+  expect standing.app.run.lead == before.lead - if is_practice { 0s } else { 100ms }
+  _ = game.press(run.next_group().tile.letter)
+  expect game.app.run.distance > before.distance
+}
+
 type Action = right_keys(u8) | key(u8) | wait(u8) | resize(u8, u8)
 
 test "any keys, waits and sizes leave a screen that agrees with the run" (actions: List<Action>) {
