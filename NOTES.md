@@ -19,7 +19,7 @@ These hold in a practice as well as in a run.
 7. No key, digits included, throws away a run, a practice or its results on a screen that I haven't
    had a chance to see.
 8. On every screen, each key that the last line names does what that line says, whenever the game
-   takes that key.
+   takes that key. A key that counts as typed in a freeze goes by the screen that was frozen.
 9. A freeze of more than a second costs me nothing: no lead, no life, no distance and no waiting
    shift.
 10. Practice never changes my best, or how a later run plays.
@@ -30,6 +30,7 @@ These hold in a practice as well as in a run.
 14. A waiting shift comes exactly where the advice says that it will.
 15. However a run or a practice ends, its results stay up for 0.6 seconds in which the game is
     running, whatever I press but Ctrl-C or Ctrl-Z.
+16. Keys typed in a freeze never cost me lead, a life or my results, whenever the freeze began.
 
 ## Other rules
 - Distance counts the tiles of scale 0, and a long and a short each count as one.
@@ -51,6 +52,8 @@ These hold in a practice as well as in a run.
 - Ctrl-Z pauses the run, and so does a terminal that's too small. A pause hides the path.
 - A freeze is measured from the last frame or key before it, which can add up to 33 ms. Results stay
   on the screen through it. A run with no hop yet comes back on the instructions, as after P.
+- Keys that arrive within 0.6 seconds of a freeze's end count as typed in it, and the tide waits for
+  that long, even after an Enter. Coming back from over a second away by Ctrl-Z ends a freeze too.
 - Of the keys typed in a freeze that began during a run, Enter and P act as they do in a pause. Hops,
   shifts and digits do nothing, even after an Enter. Q ends the run, even before the first hop, and a
   Q or an Enter behind it does nothing, because of rule 7.
@@ -60,7 +63,7 @@ These hold in a practice as well as in a run.
 - Every key but Ctrl-C and Ctrl-Z is ignored while the terminal is too small, and for 0.6 seconds
   after a run or a practice ends, by Q too. Those don't run out while the terminal is too small.
 - A stop of more than 0.2 seconds, as by `kill -STOP`, uses up none of the 0.6 seconds after a
-  stumble or an ending. A stop of a second or less is ordinary time for the tide.
+  stumble, an ending or a freeze. A stop of a second or less is ordinary time for the tide.
 - A terminal of fewer than 74 columns shows less of the path behind the player, and never less ahead.
   So the tide's warning is coarser there, at about 0.7 seconds a column in a terminal of 64. Just
   after a hop, the furthest tile may still be sliding in from the edge.

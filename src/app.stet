@@ -9,9 +9,12 @@ import ./scene { Hop }
 const longest_frame = 200ms
 const longest_gap = 1s
 
-// The results ignore keys for this long, since some that were meant for the run may be on their
-// way.
+// The results ignore keys for this long, since some that were meant for the run may still come.
 const min_time_on_results = 600ms
+
+// A key doesn't say when it was typed, so any that comes this soon after a freeze counts as
+// typed in it.
+const waking_time = 600ms
 
 pub type App {
   pub readonly run: Run = Run.new(),
@@ -19,15 +22,14 @@ pub type App {
   pub readonly is_paused: Bool = true,
   // How long the program had been running at the latest event.
   pub readonly now: Duration = 0s,
-  // How long the machine had been on by then. Unlike `now`, this counts the time that it slept.
+  // How long the machine had been on by then. Unlike `now`, this counts the time that it slept, and
+  // moves on while the game works through keys that came together.
   uptime: Duration = 0s,
   // How long the player has had to look at this run's results.
   time_on_results: Duration = 0s,
-  // True from the end of a freeze until the clock next moves. The keys that were typed in the
-  // freeze all arrive at that instant, before the player can see what any did.
-  is_waking: Bool = false,
-  // True for the rest of that instant once a run has been paused or ended, by the freeze or by one
-  // of those keys.
+  // How much is left of the `waking_time` after a freeze.
+  waking_left: Duration = 0s,
+  // True for the rest of that time once a run has been paused or ended, by the freeze or by a key.
   is_thawing: Bool = false,
   pub readonly last_hop: Hop? = none,
   // The longest of the runs before this one, since the program started. Practice isn't a run.
@@ -45,10 +47,12 @@ pub type App {
       old @run.status is :over(_) and @time_on_results - old @time_on_results <= @now - old @now
     }
   }
-  // **A stop** of more than 0.2 seconds uses up none of that time, and none of a daze.
+  // **A stop** of more than 0.2 seconds uses up none of that time, of a daze, or of the waking
+  // time.
   claim every method {
-    if @now - old @now > 200ms {
+    if @now - old @now > 200ms or @uptime - old @uptime > 200ms {
       @time_on_results == old @time_on_results
+        and @waking_left >= old @waking_left
         and (old @run.status is not :dazed(_) or @run.status == old @run.status)
     }
   }
@@ -58,38 +62,42 @@ pub type App {
   }
   // **A freeze** of more than a second costs nothing, and the run comes back paused.
   claim every method {
-    if @now - old @now > 1s or @uptime - old @uptime > 1s {
-      @run == old @run and (@is_paused or @run.status is :over(_))
-    }
+    if @now - old @now > 1s or @uptime - old @uptime > 1s { @run == old @run }
   }
-  // Nor do the keys that were typed in it, which can only end the run and show its results.
+  claim every method {
+    if (old self).was_frozen_until(@now, @uptime) { @is_paused or @run.status is :over(_) }
+  }
+  // Nor do the keys that count as typed in it, which can only end the run and show its results.
+  // Meanwhile the tide waits, though a daze wears off and a practice's time goes on.
   claim every method {
     if @is_thawing {
       @run.lead == old @run.lead
         and @run.lives == old @run.lives
         and @run.distance == old @run.distance
         and @run.position == old @run.position
-        and @run.practice == old @run.practice
         and @run.scale == old @run.scale
         and @run.waiting_scale == old @run.waiting_scale
-        and (@run.status == old @run.status or @run.status is :over(:gave_up))
+        and (@now > old @now or @run.practice == old @run.practice)
+        and @run.practice?.streak == (old @run.practice)?.streak
+        and (@run.status == old @run.status
+          or @run.status is :over(:gave_up)
+          or (@now > old @now and old @run.status is :dazed(_)))
     }
   }
   // Only a freeze holds the keys back like that.
-  claim if @is_thawing { @is_waking }
+  claim 0s <= @waking_left <= 600ms
+  claim if @is_thawing { @is_waking() }
   claim every method {
-    if @is_waking and not old @is_waking { @now - old @now > 1s or @uptime - old @uptime > 1s }
+    if @waking_left > old @waking_left { (old self).was_frozen_until(@now, @uptime) }
   }
-  // **Nothing is lost unseen.** If a run is left in that instant, the keys behind are held back,
-  // and they stay so until the clock moves. After a last stumble, the rule above does that job.
+  // **Nothing is lost unseen.** If a run is left in that time, the keys behind are held back for
+  // the rest of it. After a last stumble, the results' own 0.6 seconds do that job.
   claim every method {
-    if @is_waking and (old @is_thawing or (old self).is_in_run()) {
+    if @is_waking() and (old @is_thawing or (old self).is_in_run()) {
       @is_thawing or @is_in_run() or @run.status is :over(:out_of_lives)
     }
   }
-  claim every method {
-    if old @is_waking and not @is_waking { @now > old @now }
-  }
+  claim every method { old @waking_left - @waking_left <= @now - old @now }
   // The best run is never forgotten.
   claim every method { (@earlier_best else 0) >= (old @earlier_best else 0) }
   // **Practice** never changes the best.
@@ -99,27 +107,39 @@ pub type App {
 
 pub fn App.new(uptime: Duration) -> App { App { uptime } }
 
-pub fn App.was_frozen_until(self, now: Duration, uptime: Duration) -> Bool {
-  now - @now > longest_gap or uptime - @uptime > longest_gap
+// Just after a freeze, a gap in `now` alone is only the time that its keys took to work through.
+fn App.was_frozen_until(self, now: Duration, uptime: Duration) -> Bool {
+  claim result == (uptime - @uptime > 1s or (now - @now > 1s and @waking_left == 0s))
+
+  uptime - @uptime > longest_gap or (now - @now > longest_gap and not @is_waking())
 }
 
 pub fn App.advance_to(edit self, now: Duration, uptime: Duration, is_visible: Bool) {
-  spec is_freeze = now - old @now > 1s or uptime - old @uptime > 1s
+  require now >= @now, uptime >= @uptime
+
+  spec passed = now - old @now
+  spec is_freeze = (old self).was_frozen_until(now, uptime)
+  spec is_stop = passed > 200ms or uptime - old @uptime > 200ms
+  spec running = if is_stop { 0s } else { min(passed, uptime - old @uptime) }
 
   claim @now == now and @uptime == uptime
   claim if not is_freeze { @is_paused == old @is_paused }
   claim if is_freeze and old @run.status is not :ready | :over(_) { @is_thawing }
-  claim if is_freeze { @is_waking }
-  claim if not is_freeze and now > old @now { not @is_waking and not @is_thawing }
+  claim @waking_left == if is_freeze { 600ms } else { max(old @waking_left - running, 0s) }
   claim @run.distance == old @run.distance and @run.lives == old @run.lives
 
-  // The tide gains just the time since the last event, so none of a pause is charged afterward.
+  // The tide gains just the time since the last event, or since the waking time ran out. So none of
+  // a pause is charged afterward.
   claim if not @is_paused and old @run.status is :hopping and @run.practice is none {
-    @run.lead == max(old @run.lead - (now - old @now), 0s)
+    @run.lead
+      == if @is_waking() {
+        old @run.lead
+      } else {
+        max(old @run.lead - (passed - old @waking_left), 0s)
+      }
   }
 
   // Neither a stumble nor the results leave the player stuck.
-  spec running = if now - old @now > 200ms { 0s } else { now - old @now }
   claim if not @is_paused and old @run.status is :dazed(left) {
     if running < left {
       @run.status is :dazed(rest) and rest == left - running
@@ -131,19 +151,32 @@ pub fn App.advance_to(edit self, now: Duration, uptime: Duration, is_visible: Bo
   claim @time_on_results
     == old @time_on_results + if old @run.status is :over(_) and is_visible { running } else { 0s }
 
+  (time, time_on) = (now - @now, uptime - @uptime)
+  gap = max(time, time_on)
+
+  // The lesser leaves out any work on keys, during which nothing is drawn.
+  time_running = if gap > longest_frame { 0s } else { min(time, time_on) }
+  tide_wait = if time_running < @waking_left { time } else { @waking_left }
+
   if @was_frozen_until(now, uptime) {
-    @is_waking = true
+    @waking_left = waking_time
     @pause()
-  } else if now > @now {
-    (@is_waking, @is_thawing) = (false, false)
+  } else if time_running < @waking_left {
+    @waking_left -= time_running
+  } else {
+    (@waking_left, @is_thawing) = (0s, false)
   }
 
-  time = now - @now
-  time_running = if time > longest_frame { 0s } else { time }
   if @run.status is :over(_) and is_visible { @time_on_results += time_running }
-  if not @is_paused { @run.pass_time(time, stopped: time - time_running) }
+  if not @is_paused and time <= longest_gap {
+    @run.pass_time(time, stopped: time - time_running, tide_wait: tide_wait)
+  }
+
   (@now, @uptime) = (now, uptime)
 }
+
+// True while keys count as typed in a freeze.
+fn App.is_waking(self) -> Bool { @waking_left > 0s }
 
 // False on the results, and on the instructions before a run's first hop.
 fn App.is_in_run(self) -> Bool {
@@ -256,7 +289,7 @@ pub fn App.pause(edit self) {
 
 // Keys that were typed in a freeze mustn't act on the screen that a run is about to leave for.
 fn App.hold_back_keys(edit self) {
-  if @is_waking and @is_in_run() { @is_thawing = true }
+  if @is_waking() and @is_in_run() { @is_thawing = true }
 }
 
 // A run counts toward the best as it's left, unless it ended before any hop or stumble.

@@ -95,10 +95,7 @@ pub fn Game.freeze(edit self, time: Duration, keys: Str = "", are_keys_late: Boo
     @session.advance(4ms)
   }
 
-  var screen = @press(keys)
-
-  // If there's no key to end a long freeze, the next frame does.
-  if keys.is_empty() and time > 1s { screen = @wait(33ms) }
+  screen = @press(keys)
   @session.advance(1ms)
   screen
 }

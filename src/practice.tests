@@ -217,7 +217,10 @@ test "a shift by a digit goes on waiting through a stumble, a pause or a freeze"
       _ = game.press("0")
     }
     "pause" => _ = game.press("p0\r")
-    else => _ = game.freeze(2s, "0\r0")
+    else => {
+      _ = game.freeze(2s, "0\r0")
+      _ = game.wait(700ms)
+    }
   }
 
   expect game.press("l").contains("Shifting up to scale 3,") and game.press("s").contains("[3]")
@@ -325,6 +328,7 @@ fn Model.follow(edit self, step: Step, edit game: Game) {
     :freeze(time) => {
       screen = game.freeze(1001ms + 1s * Int(time), "ls b7")
       expect screen.contains("Replace each long") and not reading.has_tide_pace_or_lives(screen)
+      _ = game.wait(700ms)
       _ = game.press("\r")
     }
   }

@@ -293,16 +293,16 @@ pub fn Run.shift_to(edit self, scale: Scale) {
   }
 }
 
-// The tide waits for the first hop, and for a player who has stumbled. A daze doesn't wear off in
-// the part of the time for which the game was `stopped`.
-pub fn Run.pass_time(edit self, time: Duration, stopped: Duration = 0s) {
-  require 0s <= stopped <= time
+// The tide waits for the first hop, for a player who has stumbled, and for `tide_wait` of this
+// time. A daze doesn't wear off in the part for which the game was `stopped`.
+pub fn Run.pass_time(edit self, time: Duration, stopped: Duration = 0s, tide_wait: Duration = 0s) {
+  require 0s <= stopped <= time, 0s <= tide_wait <= time
 
   claim @distance == old @distance and @lives == old @lives
   claim @scale == old @scale and @waiting_scale == old @waiting_scale
   claim @lead
     == if old @status is :hopping and @practice is none {
-      max(old @lead - time, 0s)
+      max(old @lead - (time - tide_wait), 0s)
     } else {
       old @lead
     }
@@ -319,7 +319,7 @@ pub fn Run.pass_time(edit self, time: Duration, stopped: Duration = 0s) {
   if @status is not :over(_) and edit @practice is some(practice) { practice.pass_time(time) }
   match @status {
     :hopping if @is_practice() => {}
-    :hopping if time < @lead => @lead -= time
+    :hopping if time - tide_wait < @lead => @lead -= time - tide_wait
     :hopping => (@lead, @status) = (0s, :over(:caught))
     :dazed(left) if time - stopped < left => @status = :dazed(left - (time - stopped))
     :dazed(_) => @status = :stumbled

@@ -41,7 +41,7 @@ pub fn show(edit app: App, uptime: Duration) {
       ui.text("The game needs a terminal of {min_stage_columns} by {stage_rows}. Ctrl-C quits.")
     }
 
-    if is_frame_due(app, uptime) { catch_up(edit app, uptime, fits) }
+    if ui.every("frame", frame_time) { catch_up(edit app, uptime, fits) }
     ui.intercept_keys(event => {
       catch_up(edit app, uptime, fits)
 
@@ -55,15 +55,6 @@ pub fn show(edit app: App, uptime: Duration) {
       true
     })
   })
-}
-
-// After a freeze the frame waits, so that any keys typed in the freeze reach the game before it.
-fn is_frame_due(app: App, uptime: Duration) -> Bool {
-  if app.was_frozen_until(ui.elapsed(), uptime) {
-    ui.after("thaw", frame_time)
-  } else {
-    ui.every("frame", frame_time)
-  }
 }
 
 // The game only goes on while the player can see it.

@@ -226,6 +226,7 @@ test "a terminal that's too small pauses the game" {
   _ = game.wait(10s)
   _ = game.freeze(1h)
   _ = game.press("\rs")
+  _ = game.wait(700ms)
   game.session.resize((64, 19))
   expect game.screen().contains("Paused")
   expect game.press("\rl").contains("Distance 3") and game.app.run.lives == 5
@@ -258,6 +259,7 @@ test "a freeze pauses the run, and standing still doesn't" {
   var game = Game.new()
   _ = game.press("lsllslsl")
   expect game.freeze(6s).contains("Paused")
+  _ = game.wait(700ms)
   screen = game.press("\r")
   expect screen.contains("Distance 8") and screen.contains("Lives ♥♥♥♥♥")
   expect game.wait(4950ms).contains("Distance 8")
@@ -268,6 +270,7 @@ test "hops that are typed in a freeze do nothing, and a shift goes on waiting" {
   var game = Game.new()
   _ = game.press("lsllslsll ")
   expect game.freeze(2s, "lls").contains("Paused")
+  _ = game.wait(700ms)
   screen = game.press("\r")
   expect screen.contains("Distance 9") and screen.contains("Lives ♥♥♥♥♥")
   expect screen.contains("Shifting up after your next hop.")
@@ -317,6 +320,7 @@ test "an Enter that's typed in a freeze carries on, and the hops behind it still
   _ = game.press("lsllslsl")
   screen = game.freeze(2s, "\rll")
   expect screen.contains("Distance 8") and screen.contains("Lives ♥♥♥♥♥")
+  _ = game.wait(700ms)
   expect game.press("l").contains("Distance 9")
 }
 
@@ -557,6 +561,8 @@ fn game_ended_by(end: End, scale: Scale) -> (Game, Text) {
 // What can come between a key and the next, which is typed during it if it's a stop.
 type Gap = wait(u8) | short_stop(u8) | stop(u8) | too_small(u8)
 
+fn time_too_small(length: u8) -> Duration { 40ms + 10ms * Int(length) }
+
 // Returns how much of `time_left` the gap used up, which is never all of it.
 fn Game.sit_through(edit self, gap: Gap, time_left: Duration) -> Duration {
   match gap {
@@ -575,7 +581,7 @@ fn Game.sit_through(edit self, gap: Gap, time_left: Duration) -> Duration {
     :too_small(length) => {
       @session.resize((50, 24))
       _ = @screen()
-      _ = @wait(40ms + 10ms * Int(length))
+      _ = @wait(time_too_small(length))
       _ = @press("x")
       @session.resize((80, 24))
       _ = @screen()
@@ -643,7 +649,10 @@ test "keys that come within 0.6 seconds of a freeze cost nothing, and the tide w
   game.session.advance(2s)
   for (choice, gap) in presses {
     _ = game.press(["l", "s", " ", "b", "p", "\r", "\r", "7", "q"][choice % 9])
-    time_left -= game.sit_through(gap, time_left)
+
+    // These 0.6 seconds run on in a terminal that's too small, where no key is taken anyway.
+    hidden = if gap is :too_small(length) { time_too_small(length) } else { 0s }
+    if hidden < time_left { time_left -= hidden + game.sit_through(gap, time_left) }
   }
 
   _ = game.press("x")
@@ -740,7 +749,7 @@ test "on every screen, each key that the last line names does what that line say
       :wait(time) => _ = game.wait(50ms * Int(time))
       :freeze => {
         _ = game.freeze(2s)
-        _ = game.wait(50ms)
+        _ = game.wait(600ms)  // Until then, keys go by the screen that was frozen.
       }
       :shrink_and_restore => {
         game.session.resize((50, 24))

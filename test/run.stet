@@ -46,7 +46,7 @@ fn Player.hop(edit self, keys: Str, scale: Int) {
 
 // Waits until the game takes keys again, and reads what it draws meanwhile.
 fn Player.take_a_moment(edit self) {
-  end = Clock.monotonic() + 1s
+  end = Clock.monotonic() + 1500ms
   while Clock.monotonic() < end {
     output = tasks.limit_waits(100ms, () => @terminal.next()) catch _ { none }
     if output is some(bytes) { _ = @screen.push(bytes) }
@@ -102,6 +102,7 @@ fn main() {
   player.freeze(child, "lls")
   player.wait_for("Paused")
   player.freeze(child, "\r{"l".repeat(flood_size)}")
+  player.wait_for("Distance 9")
   player.take_a_moment()
   player.terminal.add("s".bytes)
   for text in ["Distance 10", "Lives ♥♥♥♥♥", "[1]"] { player.wait_for(text) }
