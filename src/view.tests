@@ -364,6 +364,21 @@ test "the last of very many keys in a freeze cost nothing either" {
   expect practice.press("\r").contains("[3]")
 }
 
+test "keys typed in a freeze that began on the instructions can't cost a life" {
+  var game = Game.launch((64, 19))
+  screen = game.freeze(2s, "\rs")
+  expect screen.contains("Distance 0 ") and screen.contains("Lives ♥♥♥♥♥")
+}
+
+test "keys typed in a freeze that began on the results leave them up, however long they'd been there" {
+  var game = Game.new((64, 19))
+  results = game.play("lsllslslq")
+  expect game.freeze(2s, each("q", "\r", "3")) == results and not game.session.has_quit()
+  _ = game.wait(700ms)
+  _ = game.press("q")
+  expect game.session.has_quit()
+}
+
 test "a freeze of a second or less is ordinary time" {
   time = each(300ms, 1s)
   var game = Game.new()
