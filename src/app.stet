@@ -84,6 +84,13 @@ pub type App {
           or (@now > old @now and old @run.status is :dazed(_)))
     }
   }
+  // **Whenever the freeze began,** its keys cost no lead, no life and no results.
+  claim every method {
+    if @is_waking() { @run.lead >= old @run.lead and @run.lives >= old @run.lives }
+  }
+  claim every method {
+    if @is_waking() and old @run.status is :over(_) { @run == old @run }
+  }
   // Only a freeze holds the keys back like that.
   claim 0s <= @waking_left <= 600ms
   claim if @is_thawing { @is_waking() }

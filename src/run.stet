@@ -50,8 +50,9 @@ pub type Run {
   // Only a practice can skip a scale.
   claim if @practice is none and @waiting_scale is some(target) { target == @scale + 1 }
   claim @distance_by_scale.sum() == @distance
-  // Hops and stumbles are counted from nothing.
+  // Hops and stumbles are counted from nothing, and nothing is lost before the first.
   claim if @status is :ready { @hops_by_scale.sum() == 0 and @stumbles_by_scale.sum() == 0 }
+  claim if @status is :ready { @lead == 5s and @lives == 5 }
   // The distance is how far the player really went.
   claim if @practice is none { @position == @distance }
   claim every method { @position - old @position == @distance - old @distance }

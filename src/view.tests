@@ -687,6 +687,24 @@ test "keys that come within 0.6 seconds of a freeze cost nothing, and the tide w
   expect game.app.run.distance > before.distance
 }
 
+test "whatever screen a freeze began on, no three keys in it cost lead, a life or results" {
+  var game = Game.launch((64, 19))
+  _ = game.play(each("", "\r", "\rl", "\rs", "\rlp", "\rlq", "\rlq\rp", "5", "5p", "5s", "5sq"))
+  game.session.advance(2s)
+  for _ in 0..3 {
+    before = copy game.app.run
+    _ = game.press(each("l", "s", "\r", "p", "7", "q"))
+    if game.session.has_quit() {
+      expect before.status is :ready
+      return
+    }
+
+    _ = game.wait(199ms)
+    if before.status is :over(_) { expect game.app.run == before }
+    expect game.app.run.lead >= before.lead and game.app.run.lives >= before.lives
+  }
+}
+
 type Action = right_keys(u8) | key(u8) | wait(u8) | resize(u8, u8)
 
 test "any keys, waits and sizes leave a screen that agrees with the run" (actions: List<Action>) {
