@@ -1,7 +1,8 @@
 # Notes
 
 ## Open questions
-None.
+- Should a key typed in a freeze be able to leave results that had already been up for 0.6 seconds?
+  Rule 16 says "whenever the freeze began", so for now it can't, and has to be pressed again.
 
 ## Rules that must always hold
 These hold in a practice as well as in a run.
@@ -57,9 +58,10 @@ These hold in a practice as well as in a run.
 - Of the keys typed in a freeze that began during a run, Enter and P act as they do in a pause. Hops,
   shifts and digits do nothing, even after an Enter. Q ends the run, even before the first hop, and a
   Q or an Enter behind it does nothing, because of rule 7.
-- Keys typed in a freeze that began on a screen with "Q quit" act as usual. But once they've started
-  a run or a practice and then paused or ended it, the rest act as if the freeze had begun during
-  it, because of rule 7.
+- Keys typed in a freeze that began on the results do nothing, because of rule 16.
+- Keys typed in a freeze that began on instructions with "Q quit" act as usual, but for hops, which
+  do nothing. Once they've started a run or a practice and then paused or ended it, the rest act as
+  if the freeze had begun during it, because of rule 7.
 - Every key but Ctrl-C and Ctrl-Z is ignored while the terminal is too small, and for 0.6 seconds
   after a run or a practice ends, by Q too. Those don't run out while the terminal is too small.
 - A stop of more than 0.2 seconds, as by `kill -STOP`, uses up none of the 0.6 seconds after a
@@ -85,7 +87,7 @@ These hold in a practice as well as in a run.
   how far off the boundary is, since that's past the fog. From scale 0 to scale 9, it can be 88 hops.
 - A digit doesn't shift from a stumble until the right key, in a pause, in a freeze or while the
   terminal is too small, just as Space and B don't. Like them, it does shift in a freeze that began
-  on a screen with "Q quit", once an earlier key has put the player on the path.
+  on instructions with "Q quit", once an earlier key has put the player on the path.
 - A practice begins at its scale's first boundary at or after the distance where that scale opens in
   a run. Its distance counts from 0, and holds only the tiles that are hopped.
 - It has no tide, pace or lives, and its screens don't mention them, not even its pause. All ten

@@ -97,12 +97,9 @@ pub type App {
   claim every method {
     if @waking_left > old @waking_left { (old self).was_frozen_until(@now, @uptime) }
   }
-  // **Nothing is lost unseen.** If a run is left in that time, the keys behind are held back for
-  // the rest of it. After a last stumble, the results' own 0.6 seconds do that job.
+  // **Nothing is lost unseen.** If a run is left in that time, the keys behind are held back.
   claim every method {
-    if @is_waking() and (old @is_thawing or (old self).is_in_run()) {
-      @is_thawing or @is_in_run() or @run.status is :over(:out_of_lives)
-    }
+    if @is_waking() and (old @is_thawing or (old self).is_in_run()) { @is_thawing or @is_in_run() }
   }
   claim every method { old @waking_left - @waking_left <= @now - old @now }
   // The best run is never forgotten.
@@ -195,7 +192,7 @@ fn App.is_in_run(self) -> Bool {
 pub fn App.can_leave(self) -> Bool {
   claim result == @offers_leaving()
 
-  is_too_soon = @run.status is :over(_) and @time_on_results < min_time_on_results
+  is_too_soon = @run.status is :over(_) and (@time_on_results < min_time_on_results or @is_waking())
   not @is_in_run() and not @is_thawing and not is_too_soon
 }
 
@@ -203,7 +200,7 @@ pub fn App.can_leave(self) -> Bool {
 // stumble.
 spec fn App.offers_leaving(self) -> Bool {
   not @is_thawing and match @run.status {
-    :over(_) => @time_on_results >= 600ms
+    :over(_) => @time_on_results >= 600ms and @waking_left == 0s
     :ready => @is_paused
     else => false
   }
@@ -220,12 +217,15 @@ pub fn App.hop(edit self, key: Tile) {
   claim @is_paused == old @is_paused
 
   // Outside a pause or a freeze, the run gets the key that was pressed, and gets it once.
-  claim if not @is_paused and not @is_thawing and old @run.status is :ready | :hopping | :stumbled {
+  claim if not @is_paused
+      and not @is_waking()
+      and old @run.status is :ready | :hopping | :stumbled {
     @run.position == (if key == next.tile { next.end } else { next.start })
       and @run.lives == old @run.lives - if costs_life { 1 } else { 0 }
   }
 
-  if not @is_playing() { return }
+  // A hop can cost a life, so it doesn't count even in a freeze that began on the instructions.
+  if not @is_playing() or @is_waking() { return }
   before = @run.distance
   @run.hop(key)
   if @run.distance > before { @last_hop = Hop { tile: key, at: @now } }

@@ -288,8 +288,8 @@ test "a Q that's typed in a freeze ends the run, and no key behind it throws the
   expect game.session.has_quit()
 }
 
-test "a Q that's typed in a freeze before the first hop does what the frozen screen says" {
-  (keys, quits) = each(("", false), ("p", true), ("q", true))
+test "a Q that's typed in a freeze before the first hop quits only from the instructions" {
+  (keys, quits) = each(("", false), ("p", true), ("q", false))
   var game = Game.new()
   _ = game.play("lsllslslq\r" + keys)
   screen = game.freeze(2s, "q")
@@ -299,19 +299,22 @@ test "a Q that's typed in a freeze before the first hop does what the frozen scr
 
 test "a run or a practice that's begun and ended in a freeze keeps its results" {
   var game = Game.launch((64, 19))
-  _ = game.play(each("", "\rlq", "5sq"))
-  (keys, counts) = each(("5sq", [8, 1, 0]), ("\rlsq", [2, 2, 0]))
+  _ = game.play(each("", "\rlq\rp", "5sq\rp"))
+  (keys, ending) =
+    each(("5sq", "You practiced from scale 5."), ("\rlsq", "You stopped at scale 0."))
   results = game.freeze(2s, keys + each("7", "q", "\r"), are_keys_late: each(false, true))
-  expect not game.session.has_quit() and reading.counts(results, "Total") == counts
+  expect not game.session.has_quit() and results.contains(ending)
+  expect reading.counts(results, "Total") == [0, 0, 0]
   _ = game.wait(700ms)
   expect game.press("7").contains("[7]")
 }
 
-test "a digit that's typed in a freeze starts a practice only if the frozen screen offered one" {
-  (keys, scale) = each(("", 7), ("3p", 7), ("3q", 7), ("3", 3), ("3lp", 3), ("\r", 0))
+test "a digit that's typed in a freeze starts a practice only if the frozen instructions offered one" {
+  (keys, scale) = each(("", 7), ("3p", 7), ("3q", 0), ("3", 3), ("3lp", 3), ("\r", 0))
   var game = Game.launch((64, 19))
   _ = game.play(keys)
   _ = game.freeze(2s, each("7", "7p5"))
+  _ = game.wait(700ms)
   expect game.press("\r").contains("[{scale}]")
 }
 
