@@ -18,9 +18,10 @@ These hold in a practice as well as in a run.
    But one row of groups always stays in view, and the screen always shows enough to work out the
    next key.
 7. No key, digits included, throws away a run, a practice or its results on a screen that I haven't
-   had a chance to see.
+   had a chance to see. A screen counts as shown once the game has drawn it, even if the terminal
+   has stopped taking output.
 8. On every screen, each key that the last line names does what that line says, whenever the game
-   takes that key. A key that counts as typed in a freeze goes by the screen that was frozen.
+   takes that key. Keys that count as typed in a freeze have their own rules, below.
 9. A freeze of more than a second costs me nothing: no lead, no life, no distance and no waiting
    shift.
 10. Practice never changes my best, or how a later run plays.
@@ -45,12 +46,13 @@ These hold in a practice as well as in a run.
   between the tide and the player shows that lead, and isn't a distance along the path.
 - The tide waits for the first hop, during a pause, and from a stumble until the right key.
 - A stumble shows the tile that was missed. Hops are ignored for 0.6 seconds, and shifts until the
-  right key. More wrong keys before then cost nothing.
+  right key. More wrong keys before then cost nothing. The 0.6 seconds don't run out during a pause.
 - A scale opens when the pace would cover 50 of its long groups in a minute. A shift to a closed
   scale is ignored, and so is Space while a shift is waiting.
 - While a shift of one scale waits, the advice is "Shifting up after your next hop." From a stumble
   until the right key, the advice is about the stumble instead.
-- Ctrl-Z pauses the run, and so does a terminal that's too small. A pause hides the path.
+- Ctrl-Z pauses the run, and so does a terminal that's too small. A pause hides the path. A
+  terminal that stops taking output doesn't pause the game, which can't always tell.
 - A freeze is measured from the last frame or key before it, which can add up to 33 ms. Results stay
   on the screen through it. A run with no hop yet comes back on the instructions, as after P.
 - Keys that arrive within 0.6 seconds of a freeze's end count as typed in it, and the tide waits for
@@ -64,6 +66,7 @@ These hold in a practice as well as in a run.
   if the freeze had begun during it, because of rule 7.
 - Every key but Ctrl-C and Ctrl-Z is ignored while the terminal is too small, and for 0.6 seconds
   after a run or a practice ends, by Q too. Those don't run out while the terminal is too small.
+  Holding Q down quits in the end.
 - A stop of more than 0.2 seconds, as by `kill -STOP`, uses up none of the 0.6 seconds after a
   stumble, an ending or a freeze. A stop of a second or less is ordinary time for the tide.
 - A terminal of fewer than 74 columns shows less of the path behind the player, and never less ahead.
@@ -102,4 +105,5 @@ These hold in a practice as well as in a run.
   nothing of the best. Enter there starts an ordinary run.
 - Speed is the number of hops after the first, divided by the time from the first hop to the last.
   Time spent stumbling counts. No pause does, however short, and nor does a freeze of over a second.
-  If that time is under a second, speed is left out.
+  If that time is under a second, speed is left out. Time after an Enter counts even within 0.6
+  seconds of a freeze, though hops don't.

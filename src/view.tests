@@ -28,6 +28,17 @@ test "a daze wears off as time passes" {
   expect game.press("l").contains("Distance 1")
 }
 
+test "a daze doesn't wear off in a pause" {
+  var game = Game.new()
+  _ = game.press("sp")
+  _ = game.wait(3s)
+  _ = game.press("\r")
+  _ = game.wait(599ms)
+  expect game.press("l").contains("Distance 0")
+  _ = game.wait(1ms)
+  expect game.press("l").contains("Distance 1")
+}
+
 test "Space and Up shift up, and B and Down shift down" {
   var game = Game.new()
   _ = game.press("lsllslsllslls" + each(" ", "\x1b[A"))
@@ -105,6 +116,18 @@ test "keys just behind Q don't throw away the results, even if they're all typed
   results = if each(false, true) { game.freeze(800ms, keys) } else { game.press(keys) }
   expect not game.session.has_quit() and reading.counts(results, "Total") == [8, 8, 0]
   _ = game.wait(700ms)
+  _ = game.press("q")
+  expect game.session.has_quit()
+}
+
+test "holding Q down shows the results, and quits in the end" {
+  var game = Game.new()
+  _ = game.press("lsl")
+  for _ in 0..15 {
+    expect game.press("q").contains("You stopped") and not game.session.has_quit()
+    _ = game.wait(40ms)
+  }
+
   _ = game.press("q")
   expect game.session.has_quit()
 }
@@ -388,6 +411,13 @@ test "a freeze of a second or less is ordinary time" {
   _ = game.press("lsllslsl")
   expect not game.freeze(time).contains("Paused") and game.app.run.lead == 5s - time
   expect game.press("l").contains("Distance 9")
+}
+
+test "the tide can end a run in a stop, whose keys then leave the results up" {
+  var game = Game.new()
+  _ = game.press("lsllslsl")
+  _ = game.wait(4200ms)
+  expect game.freeze(900ms, "lpq").contains("The tide caught you") and not game.session.has_quit()
 }
 
 test "hops that are typed in a stop just after a stumble are ignored" {
