@@ -35,9 +35,26 @@ A run ends when the tide catches you, or at your fifth stumble. You see six tile
 and one at scale 4. From scale 5 you see none, and work them out from the group in the top row. That
 takes one replacement at scale 5, and five at scale 9.
 
-If the game doesn't get to run for more than one second at a stretch, as after `kill -STOP` or while
-a laptop sleeps, the run comes back paused. The tide has gained nothing, and hops that you typed
-meanwhile don't count. A freeze of one second or less is ordinary time.
+## Stops and freezes
+After a stumble, hops are ignored for 0.6 seconds. However a run or a practice ends, its results
+ignore every key but Ctrl-C and Ctrl-Z for that long too.
+
+A stop is a stretch in which the game doesn't get to run, as after `kill -STOP` or while a laptop
+sleeps. One of a second or less is ordinary time for the tide. One of more than a second is a freeze,
+and the run comes back paused, with the tide where it was. Hops that you typed meanwhile don't count.
+The game can't know when a key was typed, so keys that arrive within 0.6 seconds of a freeze's end
+count as typed in it. The tide waits for that long, even after an Enter.
+
+A stop of more than 0.2 seconds uses up none of those three spells of 0.6 seconds. Nor does the time
+that the game takes to work through keys, however many there are. These limits remain:
+- A stop of 0.2 seconds or less counts as running time. So if the 0.6 seconds run out in one, a key
+  that you typed in it counts, even if you typed it before they had.
+- On a machine so busy that every frame comes over 0.2 seconds after the last, they don't run out
+  until it recovers.
+- A key that you typed in a freeze counts as a fresh one if it takes more than 0.6 seconds to arrive
+  afterward, as it might over a slow link.
+- A terminal that stops taking output doesn't pause the game, which can't always tell. A screen
+  counts as shown once the game has drawn it, so a key can leave results that never reached you.
 
 ## Practice
 A practice begins on the stretch where a run would first reach its scale. It has no tide and no
@@ -56,7 +73,8 @@ brackets follow the tile that you missed:
 
 ## What's proved
 Here a boundary is where one group ends and the next begins, and your lead is how long the tide
-would take to reach you. A freeze is a gap of more than a second between readings of the clock.
+would take to reach you. A stop or a freeze is a gap between readings of the clock, and the keys
+typed in a freeze are those that count as such.
 
 Of the path:
 - Every group, at every scale, covers exactly the tiles that its own letter turns into by the
@@ -82,9 +100,13 @@ Of a run, and of a practice too, apart from the tide, the lives and the opening 
 - While the game is paused, no hop, shift or passing time changes the run.
 - A freeze leaves the run just as it was, and paused unless it's over. A gap of a second or less
   never pauses it.
-- From your first hop until the results, keys typed in a freeze can't cost you lead, a life,
-  distance or a waiting shift, change your scale, or replace your run with a new run or a practice.
-  That they can't quit is only tested.
+- For the 0.6 seconds after a freeze, the tide waits. Whenever it began, keys typed in it can't cost
+  you lead or a life, or replace your results. From your first hop on, they can't move you, change
+  your scale or a waiting shift, or replace your run either. That they can't quit is only tested.
+- However a run ends, nothing replaces its results until they've been up for 0.6 seconds. Then Enter
+  or a digit does, unless you typed it in a freeze. That Q can't quit sooner is only tested.
+- A stop of more than 0.2 seconds uses up none of the 0.6 seconds after a stumble, an ending or a
+  freeze.
 
 Of a practice:
 - It begins at its scale's first boundary where a run would have that scale open, with a distance
@@ -111,26 +133,23 @@ Of what you may see:
   them out, and never the reverse. That doesn't limit how many keys you can work out from the top
   row. That the screen shows just that much is only tested.
 
-What's proved of keys typed in a freeze covers those that reach the game at the instant when it ends.
-That they all arrive then is only tested, and past about 4,000 keys they don't.
-
-The proofs stop at the keyboard, the clock and the screen. So they don't say that you get to see your
-results. A key that arrives together with Q, or while the terminal is stalled, can skip them, as
-REVIEWS.md shows. Nor do the proofs rule out a panic. Overflow, which is far beyond any run, and a
-clock that goes backward during play are checked at run time.
+The proofs stop at the keyboard, the clock and the screen. So they don't say that a screen reaches
+you, or that a key arrives in time. Nor do they rule out a panic. Overflow, which is far beyond any
+run, and a clock that goes backward are checked at run time.
 
 ## What's only tested
 - Which key does what, reading the clock, and what else pauses the game. One test reads the last line of
   each screen, and checks that every key there does what it says.
-- That a real freeze shows as a gap on the clock. test/run.stet stops the built program, but a
-  laptop's sleep is only simulated.
+- That a real freeze shows as a gap on the clock. test/run.stet stops the built program, and
+  types 5,000 keys meanwhile. A laptop's sleep, and a freeze that starts just as a key is pressed,
+  are only simulated.
+- That a waiting shift comes where the advice says. A test tries Space and each digit at every scale.
 - That a run that you leave by a digit counts toward your best, just as if you had run again.
 - A practice's speed. A test plays with stumbles, pauses and freezes, and compares the header and
   the results with a plain model.
-- That a run or a practice that's both begun and ended in a freeze keeps its results on the screen.
 - That the fog, the top row and the working on the screen are your own scale's after a digit. A test
   tries each digit from each scale.
-- That keys are ignored while the terminal is too small, and for a moment after you lose.
+- That keys are ignored while the terminal is too small.
 - Everything that's drawn. Tests read the screen at every scale, and compare it with a plain model
   of the rule: the tiles ahead at each width from 64 to 80, how the rows line up, the line that
   spells out your group, the reminder of the rule, the advice and the results. Others check that a

@@ -1,4 +1,6 @@
 # Reviews
+The owner has since settled every question below, and NOTES.md has the answers. The bugs are fixed,
+except that a terminal that takes no output is now a limit, which README.md gives.
 
 ## 2027-01-09, at e24aab1
 I found three bugs, all in when keys reach the game. I found none in the path, the shifts, the

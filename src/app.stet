@@ -101,6 +101,7 @@ pub type App {
   claim every method {
     if @is_waking() and (old @is_thawing or (old self).is_in_run()) { @is_thawing or @is_in_run() }
   }
+  // No key cuts that time short.
   claim every method { old @waking_left - @waking_left <= @now - old @now }
   // The best run is never forgotten.
   claim every method { (@earlier_best else 0) >= (old @earlier_best else 0) }
