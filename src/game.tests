@@ -2,6 +2,8 @@
 import extra/term_ui as ui
 import extra/tui { Frame }
 import ./app { App }
+import ./model
+import ./player
 import ./run { Scale }
 import ./view
 
@@ -24,11 +26,7 @@ pub fn Game.new(size: (Int, Int) = (80, 24)) -> Game {
 // Returns a game whose player has shifted up to this scale as early as they could.
 pub fn Game.at(scale: Scale, size: (Int, Int) = (80, 24)) -> Game {
   var game = Game.new(size)
-  while game.app.run.scale < scale {
-    game.app.hop(game.app.run.next_group().tile)
-    if game.app.run.scale < scale { game.app.shift_up() }
-  }
-
+  player.climb_to(edit game.app, scale)
   _ = game.wait(130ms)
   game
 }
@@ -100,15 +98,19 @@ pub fn Game.freeze(edit self, time: Duration, keys: Str = "", are_keys_late: Boo
   screen
 }
 
+pub fn Game.right_key(self) -> Text { @app.run.next_group().tile.letter }
+
+pub fn Game.wrong_key(self) -> Text { model.wrong_key(@right_key()) }
+
 // Presses the wrong key, and returns the screen once the daze has worn off.
 pub fn Game.stumble(edit self) -> Text {
-  _ = @press(if @app.run.next_group().tile is :long { "s" } else { "l" })
+  _ = @press(@wrong_key())
   @wait(700ms)
 }
 
 // Presses the right key, and returns the screen once the path has stopped sliding.
 pub fn Game.hop(edit self) -> Text {
-  @session.send_keys(@app.run.next_group().tile.letter)
+  @session.send_keys(@right_key())
   _ = @frame()
   @wait(130ms)
 }

@@ -1,4 +1,11 @@
-// The replacement rule on plain text, from the spec's words. It calls none of the game's code.
+// The replacement rule on plain text, and the game's figures, from the words of SPEC.md, README.md
+// and NOTES.md. It calls none of the game's code.
+
+// How many tiles show ahead at each scale.
+pub const tiles_shown = [6, 4, 3, 2, 1, 0, 0, 0, 0, 0]
+
+// How many scales above the player's the top row is.
+pub const guide_heights = [1, 1, 1, 1, 1, 1, 2, 3, 4, 5]
 
 pub fn replace_letters(letters: Str, rounds: Int) -> Text {
   var current: Text = letters
@@ -22,6 +29,10 @@ pub fn path_letters() -> Text { replace_letters("L", 16) }
 pub fn letters_from(scale: Int, distance: Int, count: Int) -> Text {
   first = groups_behind(scale, distance)
   first_letters(first + count)[first..]
+}
+
+pub fn wrong_key(right_key: Str) -> Text {
+  if right_key == "L" { "s" } else { "l" }
 }
 
 // Returns how many whole groups of this scale there are in the first `distance` tiles.

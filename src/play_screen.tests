@@ -1,15 +1,9 @@
 // These tests read the whole screen, and compare it with the plain model.
 import extra/term_ui as ui
 import ./game { Game }
-import ./model
+import ./model { guide_heights, tiles_shown }
 import ./run { Scale }
 import ./reading { Span, letters_ahead, letters_from_highlight, line_with, spans }
-
-// How many tiles show ahead at each scale.
-const tiles_shown = [6, 4, 3, 2, 1, 0, 0, 0, 0, 0]
-
-// How many scales above the player's the top row is.
-const guide_heights = [1, 1, 1, 1, 1, 1, 2, 3, 4, 5]
 
 // Enough hops to meet every stretch of six tiles that the path has, and every place in a long and a
 // short group of the highest guide.
@@ -29,7 +23,7 @@ test "less shows ahead at each scale, in every width of terminal" {
 test "scale 0 shows more than scale 1 even while the path is sliding" {
   var game = Game.new((each(64, 73, 74, 80), 19))
   for _ in 0..hops_to_see_everything {
-    expect game.press(game.app.run.next_group().tile.letter).contains("\\o/")
+    expect game.press(game.right_key()).contains("\\o/")
     expect letters_from_highlight(game.frame())
       .starts_with(model.letters_from(0, game.app.run.distance, tiles_shown[1] + 1))
   }
@@ -73,7 +67,7 @@ test "a stumble shows the right letter on the path and in the group, and no furt
   right = model.letters_from(scale, distance, 1)
   name = if right == "L" { "long" } else { "short" }
   shown = max(tiles_shown[scale], 1)
-  dazed = game.press(if right == "L" { "s" } else { "l" })
+  dazed = game.press(model.wrong_key(right))
   expect dazed.contains("You stumbled! That tile is {name}.")
   expect letters_from_highlight(game.frame()) == model.letters_from(scale, distance, shown)
   screen = game.wait(1s)
@@ -354,7 +348,7 @@ test "from any scale, shifts, stumbles, pauses and resizes leave a screen that's
   for step in steps {
     match step {
       :right_keys(count) => for _ in 0..Int(count) % 8 { _ = game.hop() }
-      :wrong_key => _ = game.press(if game.app.run.next_group().tile is :long { "s" } else { "l" })
+      :wrong_key => _ = game.press(game.wrong_key())
       :up => _ = game.press(" ")
       :down => _ = game.press("b")
       :pause => _ = game.press("p")

@@ -232,7 +232,8 @@ test "a digit shifts just as Space does in a freeze that began on the instructio
   expect is_at(screen, 4, 0, 0) and screen == by_space.freeze(2s, "3 ")
 }
 
-// What a practice should come to, from the ticket's words. It calls none of the game's code.
+// What a practice should come to, by the rules in README.md and NOTES.md. Its answers don't come
+// from the game's code.
 type Model {
   position: Int,
   scale: Int,
@@ -293,7 +294,7 @@ fn Model.follow(edit self, step: Step, edit game: Game) {
       @hop()
     }
     :wrong_key => {
-      _ = game.press(if @right_key() == "L" { "s" } else { "l" })
+      _ = game.press(model.wrong_key(@right_key()))
       _ = game.wait(700ms)
       @clock += 700ms
       if not @has_stumbled { @stumbles[@scale] += 1 }
@@ -348,7 +349,7 @@ test "any practice agrees with the model, and shows no tide, pace or lives" (
     expect reading.next_key(screen) == expected.right_key()
     expect screen.contains("Shifting up")
       == (expected.wanted_scale is not none and not expected.has_stumbled)
-    height = max(expected.scale - 4, 1)
+    height = model.guide_heights[expected.scale]
     expect screen.lines()[3].starts_with("scale {expected.scale + height} ")
     expect reading.working(screen)
       == if expected.has_stumbled {

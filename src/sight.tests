@@ -13,7 +13,7 @@ test "less shows ahead at each scale, and nothing beneath gives it away" {
   scale: Scale = each(0..=9)
   run = run_at(scale, each(0..8))
   ahead = row(run, scale, 20).filter(piece => piece.left >= 0)
-  expect ahead.size == [6, 4, 3, 2, 1, 0, 0, 0, 0, 0][scale]
+  expect ahead.size == model.tiles_shown[scale]
   for lower in max(scale - 2, 0)..scale {
     beneath = row(run, lower, 20).filter(piece => piece.left >= 0)
     expect spell(beneath) == model.replace_letters(spell(ahead), scale - lower)
@@ -42,7 +42,7 @@ test "the guide's letter and the hops so far give the next key" {
   letters = model.replace_letters(group.tile.letter, guide_scale(run) - scale)
   expect letters.size == group.parts.size
   expect letters[group.hopped..].starts_with(run.next_group().tile.letter)
-  expect (group.parts[group.hopped] is none) == (scale >= 5)
+  expect (group.parts[group.hopped] is none) == (model.tiles_shown[scale] == 0)
 }
 
 test "a stumble shows the tile that was missed, and no more" {

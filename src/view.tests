@@ -449,12 +449,8 @@ test "the results stay on the screen through a freeze" {
   expect game.freeze(6s) == results and total(results) == "Total 8 8 0"
 }
 
-fn wrong_key(game: Game) -> Text {
-  if game.app.run.next_group().tile is :long { "s" } else { "l" }
-}
-
 // The keys that leave a game hopping, dazed, paused, at the results, or ready for a second run.
-fn keys_to_each_state(game: Game) -> List<Text> { ["", wrong_key(game), "p", "q", "q\r"] }
+fn keys_to_each_state(game: Game) -> List<Text> { ["", game.wrong_key(), "p", "q", "q\r"] }
 
 // Any key but Ctrl-C, which always quits. Q and Enter have cases so that they're drawn often.
 type Press = q | enter | other(Ascii)
@@ -596,11 +592,11 @@ fn game_ended_by(end: End, scale: Scale) -> (Game, Text) {
         _ = game.hop()
       }
 
-      game.session.send_keys(wrong_key(game))
+      game.session.send_keys(game.wrong_key())
       (game, "your last life.")
     }
     :q(state) | :q_in_practice(state) => {
-      game.session.send_keys(["", wrong_key(game), "p"][state % 3] + "q")
+      game.session.send_keys(["", game.wrong_key(), "p"][state % 3] + "q")
       (game, if end is :q(_) { "You stopped at scale {scale}." } else { "You practiced" })
     }
   }
@@ -668,7 +664,7 @@ test "after a stumble, hops are ignored for just 0.6 seconds in which the game i
 ) {
   var game = game_in_state(scale, is_practice, 1, 0), time_left = 600ms
   (distance, lives) = (game.app.run.distance, game.app.run.lives)
-  right = game.app.run.next_group().tile.letter
+  right = game.right_key()
   for (is_long, gap) in presses {
     expect game.press(if is_long { "l" } else { "s" }).contains("You stumbled!")
     time_left -= game.sit_through(gap, time_left)
@@ -745,9 +741,7 @@ test "any keys, waits and sizes leave a screen that agrees with the run" (action
   var game = Game.new()
   for action in actions {
     match action {
-      :right_keys(count) => for _ in 0..Int(count) / 32 {
-        _ = game.press(game.app.run.next_group().tile.letter)
-      }
+      :right_keys(count) => for _ in 0..Int(count) / 32 { _ = game.press(game.right_key()) }
       :key(choice) => _ = game.press(keys[choice % keys.size])
       :wait(time) => _ = game.wait(20ms * Int(time))
       :resize(columns, rows) => game.session.resize((Int(columns), Int(rows) / 4))
