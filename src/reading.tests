@@ -18,11 +18,33 @@ pub fn working(screen: Str) -> Text? {
     .map(line => "{line.trim()}")
 }
 
+// Returns the scale that the player's own row of tiles is labeled with.
+pub fn scale(screen: Str) -> Int {
+  line_with(screen, "│").words().list()[1].to_int() else panic("no scale in\n{screen}")
+}
+
 // Returns the numbers in the row of the results that has this label: tiles, hops and stumbles.
 pub fn counts(results: Str, label: Str) -> List<Int> {
   row = results.lines().first_where(line => line.trim().starts_with("{label} "))
     else panic("no row {label} in\n{results}")
-  row.words().list()[1..].filter_map(word => word.replace(",", "").to_int())
+
+  // A scale's row can end in a bar.
+  numbers = if label == "Total" { row } else { row.cut_text("▆").0 }
+  numbers.words()
+    .list()[1..]
+    .map(word => word.replace(",", "").to_int() else panic("{word} isn't a number"))
+}
+
+// The counts in the total's row, and whatever is said between that and the last line.
+pub data Summary { total: List<Int>, remark: Text = "" }
+
+pub fn summary(results: Str) -> Summary {
+  lines = results.trim().lines().map(line => line.trim())
+  total = lines.find_where(line => line.starts_with("Total ")) else panic("no total in\n{results}")
+  Summary {
+    total: counts(results, "Total"),
+    remark: lines[total + 1..lines.size - 1].join(" ").trim(),
+  }
 }
 
 // Returns just the Ls and Ss.

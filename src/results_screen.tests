@@ -2,10 +2,6 @@ import ./game { Game }
 import ./model
 import ./reading
 
-fn numbers_in(line: Str) -> List<Int> {
-  line.words().filter_map(word => word.replace(",", "").to_int())
-}
-
 test "after a run up through every scale and back, each row has the tiles and hops at that scale" {
   (columns, longest_bar) = each((64, 27), (80, 41))
   var game = Game.new((columns, 19)), hopped = List.filled(10, 0), screen = game.screen()
@@ -19,7 +15,7 @@ test "after a run up through every scale and back, each row has the tiles and ho
       screen = game.press(" ")
     }
 
-    scale = numbers_in(reading.line_with(screen, "│").cut_text("  ").0)[0]
+    scale = reading.scale(screen)
     key = reading.next_key(screen)
     hopped[scale] += model.replace_letters(key, scale).size
     hops[scale] += 1
@@ -29,11 +25,11 @@ test "after a run up through every scale and back, each row has the tiles and ho
   lines = game.press("q").lines().map(line => "{line}")
   most = hopped.max() else panic("there are no scales")
   for scale, tiles in hopped {
-    expect tiles > 0 and numbers_in(lines[4 + scale]) == [scale, tiles, hops[scale], 0]
+    expect tiles > 0 and reading.counts(lines[4 + scale], "{scale}") == [tiles, hops[scale], 0]
     expect lines[4 + scale].count("▆") == (longest_bar * tiles).ceil_div(most)
   }
 
-  expect lines[15].trim().starts_with("Total") and numbers_in(lines[15]) == [hopped.sum(), 300, 0]
+  expect reading.counts(lines[15], "Total") == [hopped.sum(), 300, 0]
 }
 
 test "the last stumble says which tile it was, whichever that is" {

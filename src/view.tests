@@ -1,5 +1,5 @@
 import ./game { Game }
-import ./reading
+import ./reading { Summary, summary }
 import ./run { Run, Scale }
 
 test "L and S hop, with or without Caps Lock" {
@@ -158,34 +158,28 @@ test "Q shows the results once a run has begun, even during a stumble or a pause
   expect game.press("q").contains("You stopped at scale 0.") and not game.session.has_quit()
 }
 
-// Returns the total's row, and whatever is said between that and the last line.
-fn total(results: Str) -> Text {
-  lines = words_by_line(results)
-  first = lines.find_where(line => line.starts_with("Total")) else panic("no total in\n{results}")
-  lines[first..lines.size - 1].join(" ")
-}
-
 test "Q before a run's first hop shows the results, and keeps the best run" {
   var game = Game.new()
   results = game.play("lsllslslq\rq")
   expect not game.session.has_quit() and results.contains("You stopped at scale 0.")
-  expect total(results) == "Total 0 0 0 Your best is 8."
-  expect total(game.play("\rlsllslsllslq")) == "Total 11 11 0 A new best! The last was 8."
+  expect summary(results) == Summary { total: [0, 0, 0], remark: "Your best is 8." }
+  expect summary(game.play("\rlsllslsllslq"))
+    == Summary { total: [11, 11, 0], remark: "A new best! The last was 8." }
 }
 
 test "Q before the very first hop shows empty results, and another Q quits" {
   var game = Game.new()
   results = game.play("q")
-  expect not game.session.has_quit() and total(results) == "Total 0 0 0"
+  expect not game.session.has_quit() and summary(results) == Summary { total: [0, 0, 0] }
   expect words_by_line(results)[3..13] == List.filled_by(10, scale => "{scale} 0 0 0")
   _ = game.press("q")
   expect game.session.has_quit()
 }
 
 test "a run that's ended before its first hop doesn't become the best, though a stumble does" {
-  (keys, expected) = each(("", "Total 1 1 0"), ("s", "Total 1 1 0 A new best! The last was 0."))
+  (keys, remark) = each(("", ""), ("s", "A new best! The last was 0."))
   var game = Game.new()
-  expect total(game.play(keys + "q\rlq")) == expected
+  expect summary(game.play(keys + "q\rlq")) == Summary { total: [1, 1, 0], remark }
 }
 
 test "Q quits from the instructions before a run's first hop" {
@@ -305,7 +299,7 @@ test "a Q that's typed in a freeze ends the run, and no key behind it throws the
   var game = Game.new()
   _ = game.press("lsllslsl" + each("", "p"))
   results = game.freeze(2s, each("q", "qq", "q\r"), are_keys_late: each(false, true))
-  expect not game.session.has_quit() and total(results) == "Total 8 8 0"
+  expect not game.session.has_quit() and summary(results) == Summary { total: [8, 8, 0] }
   _ = game.wait(700ms)
   _ = game.press("q")
   expect game.session.has_quit()
@@ -317,7 +311,9 @@ test "a Q that's typed in a freeze before the first hop quits only from the inst
   _ = game.play("lsllslslq\r" + keys)
   screen = game.freeze(2s, "q")
   expect game.session.has_quit() == quits
-  if not quits { expect total(screen) == "Total 0 0 0 Your best is 8." }
+  if not quits {
+    expect summary(screen) == Summary { total: [0, 0, 0], remark: "Your best is 8." }
+  }
 }
 
 test "a run or a practice that's begun and ended in a freeze keeps its results" {
@@ -382,7 +378,7 @@ test "the last of very many keys in a freeze cost nothing either" {
   _ = ended.press("lsllslsl")
   var resumed = copy ended
   results = ended.flood("q{"l".repeat(4200)}q")
-  expect not ended.session.has_quit() and total(results) == "Total 8 8 0"
+  expect not ended.session.has_quit() and summary(results) == Summary { total: [8, 8, 0] }
   screen = resumed.flood("\r{"s".repeat(5000)}")
   expect screen.contains("Distance 8 ") and screen.contains("Lives ♥♥♥♥♥")
   expect practice.flood("5".repeat(5000)).contains("Enter start")
@@ -437,7 +433,7 @@ test "a key that's typed in a stop or a freeze just after the tide leaves the re
   results = game.wait(5s)
   _ = game.wait(50ms)
   expect game.freeze(each(800ms, 1500ms), each("q", "\r", "3")) == results
-  expect not game.session.has_quit() and total(results) == "Total 8 8 0"
+  expect not game.session.has_quit() and summary(results) == Summary { total: [8, 8, 0] }
   _ = game.wait(700ms)
   _ = game.press("q")
   expect game.session.has_quit()
@@ -446,7 +442,7 @@ test "a key that's typed in a stop or a freeze just after the tide leaves the re
 test "the results stay on the screen through a freeze" {
   var game = Game.new()
   results = game.play("lsllslslq")
-  expect game.freeze(6s) == results and total(results) == "Total 8 8 0"
+  expect game.freeze(6s) == results and summary(results) == Summary { total: [8, 8, 0] }
 }
 
 // The keys that leave a game hopping, dazed, paused, at the results, or ready for a second run.
@@ -873,7 +869,7 @@ test "a run that's left by a digit counts toward the best, and a practice doesn'
   screen = game.press("\r")
   expect screen.contains("Distance 0 ") and screen.contains("[0]") and screen.contains("♥♥♥♥♥")
   expect game.press(" ") == screen
-  expect total(game.press("lsq")) == "Total 2 2 0 Your best is 8."
+  expect summary(game.press("lsq")) == Summary { total: [2, 2, 0], remark: "Your best is 8." }
 }
 
 type Keys = List<u8> where it.size <= 40
