@@ -10,6 +10,9 @@ import ./view
 // A gap of more than 0.2 seconds is a stop, and a frame can be overdue when a wait begins.
 const time_between_frames = 150ms
 
+// A little more than the 0.6 seconds that follow a stumble, an ending or a freeze.
+pub const time_until_keys_count = 700ms
+
 pub data Game { app: App, session: ui.Session }
 
 pub fn Game.launch(size: (Int, Int)) -> Game {
@@ -61,11 +64,10 @@ pub fn Game.press(edit self, keys: Str) -> Text {
   frame.text()
 }
 
-// Presses these keys, and after each Q waits until the results take keys.
-pub fn Game.play(edit self, keys: Str) -> Text {
+pub fn Game.press_waiting_after_q(edit self, keys: Str) -> Text {
   for key in keys.chars {
     _ = @press("{key}")
-    if key == 'q' { _ = @wait(700ms) }
+    if key == 'q' { _ = @wait_until_keys_count() }
   }
 
   @screen()
@@ -84,15 +86,31 @@ pub fn Game.wait(edit self, time: Duration) -> Text {
   @screen()
 }
 
-// Stops the game from outside, and types these keys before it can go on. Returns the screen that it
-// comes back with, a moment before the player can react. Late keys are read after the first frame.
+pub fn Game.wait_until_keys_count(edit self) -> Text { @wait(time_until_keys_count) }
+
+// Stops the game from outside for a second or less, and types these keys before it can go on.
+// Returns the screen that it comes back with, a millisecond before the player can react.
+pub fn Game.stop(edit self, time: Duration, keys: Str = "") -> Text {
+  require time <= 1s
+
+  @session.advance(time)
+  @come_back_to(keys)
+}
+
+// Does as `stop` does, but for more than a second. Late keys are read after the first frame.
 pub fn Game.freeze(edit self, time: Duration, keys: Str = "", are_keys_late: Bool = false) -> Text {
+  require time > 1s
+
   @session.advance(time)
   if are_keys_late {
     _ = @frame()
     @session.advance(4ms)
   }
 
+  @come_back_to(keys)
+}
+
+fn Game.come_back_to(edit self, keys: Str) -> Text {
   screen = @press(keys)
   @session.advance(1ms)
   screen
@@ -105,7 +123,7 @@ pub fn Game.wrong_key(self) -> Text { model.wrong_key(@right_key()) }
 // Presses the wrong key, and returns the screen once the daze has worn off.
 pub fn Game.stumble(edit self) -> Text {
   _ = @press(@wrong_key())
-  @wait(700ms)
+  @wait_until_keys_count()
 }
 
 // Presses the right key, and returns the screen once the path has stopped sliding.

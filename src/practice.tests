@@ -1,5 +1,5 @@
 // These tests play a practice by its keys, and read the screen.
-import ./game { Game }
+import ./game { Game, time_until_keys_count }
 import ./model
 import ./reading
 
@@ -14,13 +14,13 @@ test "a stumble ends the streak, counts once, and shows the working until the ri
   var game = Game.practicing(7)
   expect has_header(game.press("sl"), 55, 2)
   dazed = game.press("l")
-  stumbled = game.wait(700ms)
+  stumbled = game.wait_until_keys_count()
   for screen in [dazed, stumbled] {
     expect has_header(screen, 55, 0)
     expect reading.working(screen) == "[L] → [L]S → [L]SL → L[S]LLS"
   }
 
-  expect game.press("l") == stumbled and game.wait(700ms) == stumbled
+  expect game.press("l") == stumbled and game.wait_until_keys_count() == stumbled
   expect has_header(game.press("s"), 76, 1) and reading.working(game.screen()) is none
   results = game.press("lq")
   expect results.lines()[1] == "You practiced from scale 7."
@@ -51,7 +51,7 @@ test "six stumbles and standing still don't end a practice" {
   var workings = List<Text?>()
   for keys in ["ls", "sl", "ls", "sl", "sl", "ls"] {
     _ = game.press(keys[..1])
-    workings.push(reading.working(game.wait(700ms)))
+    workings.push(reading.working(game.wait_until_keys_count()))
     _ = game.press(keys[1..])
   }
 
@@ -99,13 +99,13 @@ test "the speed runs from the first hop to the last, and leaves out whatever pau
   expect game.press("q").contains("Speed: 0.5 taps a second")
 }
 
-test "the speed is left out under a second, and a freeze of up to a second counts toward it" {
+test "the speed is left out under a second, and a stop of up to a second counts toward it" {
   (time, line) =
     each((999ms, "Most in a row: 4"), (1s, "Most in a row: 4   Speed: 3.0 taps a second"))
 
   var game = Game.practicing(0)
   _ = game.press("lsl")
-  _ = game.freeze(time - 1ms)  // This returns a millisecond after the freeze.
+  _ = game.stop(time - 1ms)  // This returns a millisecond after the stop.
   _ = game.press("l")
   _ = game.wait(2s)
   expect game.press("q").lines()[16] == line
@@ -151,13 +151,13 @@ test "a digit is ignored from a stumble until the right key, and then changes th
   var game = Game.practicing(7)
   dazed = game.press("sll")
   expect game.press("3") == dazed
-  stumbled = game.wait(700ms)
+  stumbled = game.wait_until_keys_count()
   expect game.press("3") == stumbled
   expect reading.working(stumbled) == "[L] → [L]S → [L]SL → L[S]LLS"
   expect is_at(game.press("s"), 7, 76, 1)
   expect is_at(game.press("3"), 3, 76, 1)
   _ = game.press("s")
-  expect reading.working(game.wait(700ms)) == "[L] → [L]S"
+  expect reading.working(game.wait_until_keys_count()) == "[L] → [L]S"
   results = game.press("q")
   expect reading.counts(results, "7") == [76, 3, 1] and reading.counts(results, "3") == [0, 0, 1]
 }
@@ -176,7 +176,7 @@ test "a digit does nothing in a run, and starts a practice wherever the last lin
   var game = Game.launch((64, 19))
   screen = game.press("\rlsllslsl1")
   expect screen.contains("Distance 8 ") and screen.contains("[0]") and screen.contains("Lives")
-  results = game.play("q3p5sq")
+  results = game.press_waiting_after_q("q3p5sq")
   expect results.lines()[1] == "You practiced from scale 5."
   expect reading.counts(results, "Total") == [8, 1, 0]
 }
@@ -219,7 +219,7 @@ test "a shift by a digit goes on waiting through a stumble, a pause or a freeze"
     "pause" => _ = game.press("p0\r")
     else => {
       _ = game.freeze(2s, "0\r0")
-      _ = game.wait(700ms)
+      _ = game.wait_until_keys_count()
     }
   }
 
@@ -295,8 +295,8 @@ fn Model.follow(edit self, step: Step, edit game: Game) {
     }
     :wrong_key => {
       _ = game.press(model.wrong_key(@right_key()))
-      _ = game.wait(700ms)
-      @clock += 700ms
+      _ = game.wait_until_keys_count()
+      @clock += time_until_keys_count
       if not @has_stumbled { @stumbles[@scale] += 1 }
       (@has_stumbled, @streak) = (true, 0)
     }
@@ -329,7 +329,7 @@ fn Model.follow(edit self, step: Step, edit game: Game) {
     :freeze(time) => {
       screen = game.freeze(1001ms + 1s * Int(time), "ls b7")
       expect screen.contains("Replace each long") and not reading.has_tide_pace_or_lives(screen)
-      _ = game.wait(700ms)
+      _ = game.wait_until_keys_count()
       _ = game.press("\r")
     }
   }

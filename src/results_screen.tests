@@ -50,7 +50,7 @@ test "the last stumble says which tile it was, whichever that is" {
 test "a stumble counts once, at the scale where the player stood" {
   var game = Game.new((64, 19))
   expect reading.working(game.press("lsllslsl s")) is none
-  expect reading.working(game.wait(700ms)) is none
+  expect reading.working(game.wait_until_keys_count()) is none
   results = game.press("slsq")
   expect reading.counts(results, "0") == [8, 8, 0] and reading.counts(results, "1") == [3, 2, 1]
   expect reading.counts(results, "Total") == [11, 10, 1]
@@ -59,7 +59,7 @@ test "a stumble counts once, at the scale where the player stood" {
 test "a stumble and a hop that come while a shift is waiting count at the lower scale" {
   var game = Game.new((64, 19))
   _ = game.press("lsllslsll l")
-  _ = game.wait(700ms)
+  _ = game.wait_until_keys_count()
   results = game.press("sq")
   expect results.contains("You stopped at scale 1.")
   expect reading.counts(results, "0") == [10, 10, 1] and reading.counts(results, "1") == [0, 0, 0]

@@ -102,7 +102,7 @@ test "the results show the tiles, hops and stumbles at each scale" {
 
 test "keys that were meant for the path don't dismiss the results" {
   var game = Game.new()
-  results = game.play("lsq")
+  results = game.press_waiting_after_q("lsq")
   expect results.contains("You stopped at scale 0.") and game.press("lsl b") == results
   expect not game.session.has_quit()
   _ = game.press("q")
@@ -113,9 +113,9 @@ test "keys just behind Q don't throw away the results, even if they're all typed
   var game = Game.launch((64, 19))
   _ = game.press(each("\r", "0") + "lsllslsl")
   keys = each("qq", "q\r", "q3", "qq\r3")
-  results = if each(false, true) { game.freeze(800ms, keys) } else { game.press(keys) }
+  results = if each(false, true) { game.stop(800ms, keys) } else { game.press(keys) }
   expect not game.session.has_quit() and reading.counts(results, "Total") == [8, 8, 0]
-  _ = game.wait(700ms)
+  _ = game.wait_until_keys_count()
   _ = game.press("q")
   expect game.session.has_quit()
 }
@@ -160,16 +160,16 @@ test "Q shows the results once a run has begun, even during a stumble or a pause
 
 test "Q before a run's first hop shows the results, and keeps the best run" {
   var game = Game.new()
-  results = game.play("lsllslslq\rq")
+  results = game.press_waiting_after_q("lsllslslq\rq")
   expect not game.session.has_quit() and results.contains("You stopped at scale 0.")
   expect summary(results) == Summary { total: [0, 0, 0], remark: "Your best is 8." }
-  expect summary(game.play("\rlsllslsllslq"))
+  expect summary(game.press_waiting_after_q("\rlsllslsllslq"))
     == Summary { total: [11, 11, 0], remark: "A new best! The last was 8." }
 }
 
 test "Q before the very first hop shows empty results, and another Q quits" {
   var game = Game.new()
-  results = game.play("q")
+  results = game.press_waiting_after_q("q")
   expect not game.session.has_quit() and summary(results) == Summary { total: [0, 0, 0] }
   expect words_by_line(results)[3..13] == List.filled_by(10, scale => "{scale} 0 0 0")
   _ = game.press("q")
@@ -179,28 +179,28 @@ test "Q before the very first hop shows empty results, and another Q quits" {
 test "a run that's ended before its first hop doesn't become the best, though a stumble does" {
   (keys, remark) = each(("", ""), ("s", "A new best! The last was 0."))
   var game = Game.new()
-  expect summary(game.play(keys + "q\rlq")) == Summary { total: [1, 1, 0], remark }
+  expect summary(game.press_waiting_after_q(keys + "q\rlq")) == Summary { total: [1, 1, 0], remark }
 }
 
 test "Q quits from the instructions before a run's first hop" {
   var game = Game.launch((80, 24))
-  expect game.play(each("", "\rp", "\rlq\rp")).contains("Q quit")
+  expect game.press_waiting_after_q(each("", "\rp", "\rlq\rp")).contains("Q quit")
   _ = game.press("q")
   expect game.session.has_quit()
 }
 
 test "a new run begins just as the first did" {
   var fresh = Game.new(), game = Game.new()
-  expect game.play("lsllslsl llq\r") == fresh.wait(700ms)
+  expect game.press_waiting_after_q("lsllslsl llq\r") == fresh.wait_until_keys_count()
 }
 
 test "Enter starts again only after a run, and the best run is remembered" {
   var game = Game.new()
   expect game.press("lsl\r").contains("Distance 3")
-  expect game.play("q\r").contains("Distance 0")
-  expect game.play("lq").contains("Your best is 3.")
-  expect game.play("\rlslq").contains("Your best is 3.")
-  expect game.play("\rlsllq").contains("A new best! The last was 3.")
+  expect game.press_waiting_after_q("q\r").contains("Distance 0")
+  expect game.press_waiting_after_q("lq").contains("Your best is 3.")
+  expect game.press_waiting_after_q("\rlslq").contains("Your best is 3.")
+  expect game.press_waiting_after_q("\rlsllq").contains("A new best! The last was 3.")
 }
 
 test "the last stumble says which key was right" {
@@ -243,7 +243,7 @@ test "a terminal that's too small pauses the game" {
   _ = game.wait(10s)
   _ = game.freeze(1h)
   _ = game.press("\rs")
-  _ = game.wait(700ms)
+  _ = game.wait_until_keys_count()
   game.session.resize((64, 19))
   expect game.screen().contains("Paused")
   expect game.press("\rl").contains("Distance 3") and game.app.run.lives == 5
@@ -263,7 +263,7 @@ test "a digit doesn't shift while the terminal is too small" {
 test "Q and Enter can't throw away a run or its results while the terminal is too small" {
   (before, unseen) = each(("", "qq"), ("", "q\r"), ("q", "q"), ("q", "\r"))
   var game = Game.new()
-  _ = game.play("lsl" + before)
+  _ = game.press_waiting_after_q("lsl" + before)
   game.session.resize((50, 24))
   _ = game.screen()
   _ = game.press(unseen)
@@ -276,7 +276,7 @@ test "a freeze pauses the run, and standing still doesn't" {
   var game = Game.new()
   _ = game.press("lsllslsl")
   expect game.freeze(6s).contains("Paused")
-  _ = game.wait(700ms)
+  _ = game.wait_until_keys_count()
   screen = game.press("\r")
   expect screen.contains("Distance 8") and screen.contains("Lives ♥♥♥♥♥")
   expect game.wait(4950ms).contains("Distance 8")
@@ -287,7 +287,7 @@ test "hops that are typed in a freeze do nothing, and a shift goes on waiting" {
   var game = Game.new()
   _ = game.press("lsllslsll ")
   expect game.freeze(2s, "lls").contains("Paused")
-  _ = game.wait(700ms)
+  _ = game.wait_until_keys_count()
   screen = game.press("\r")
   expect screen.contains("Distance 9") and screen.contains("Lives ♥♥♥♥♥")
   expect screen.contains("Shifting up after your next hop.")
@@ -300,7 +300,7 @@ test "a Q that's typed in a freeze ends the run, and no key behind it throws the
   _ = game.press("lsllslsl" + each("", "p"))
   results = game.freeze(2s, each("q", "qq", "q\r"), are_keys_late: each(false, true))
   expect not game.session.has_quit() and summary(results) == Summary { total: [8, 8, 0] }
-  _ = game.wait(700ms)
+  _ = game.wait_until_keys_count()
   _ = game.press("q")
   expect game.session.has_quit()
 }
@@ -308,7 +308,7 @@ test "a Q that's typed in a freeze ends the run, and no key behind it throws the
 test "a Q that's typed in a freeze before the first hop quits only from the instructions" {
   (keys, quits) = each(("", false), ("p", true), ("q", false))
   var game = Game.new()
-  _ = game.play("lsllslslq\r" + keys)
+  _ = game.press_waiting_after_q("lsllslslq\r" + keys)
   screen = game.freeze(2s, "q")
   expect game.session.has_quit() == quits
   if not quits {
@@ -318,22 +318,22 @@ test "a Q that's typed in a freeze before the first hop quits only from the inst
 
 test "a run or a practice that's begun and ended in a freeze keeps its results" {
   var game = Game.launch((64, 19))
-  _ = game.play(each("", "\rlq\rp", "5sq\rp"))
+  _ = game.press_waiting_after_q(each("", "\rlq\rp", "5sq\rp"))
   (keys, ending) =
     each(("5sq", "You practiced from scale 5."), ("\rlsq", "You stopped at scale 0."))
   results = game.freeze(2s, keys + each("7", "q", "\r"), are_keys_late: each(false, true))
   expect not game.session.has_quit() and results.contains(ending)
   expect reading.counts(results, "Total") == [0, 0, 0]
-  _ = game.wait(700ms)
+  _ = game.wait_until_keys_count()
   expect game.press("7").contains("[7]")
 }
 
 test "a digit that's typed in a freeze starts a practice only if the frozen instructions offered one" {
   (keys, scale) = each(("", 7), ("3p", 7), ("3q", 0), ("3", 3), ("3lp", 3), ("\r", 0))
   var game = Game.launch((64, 19))
-  _ = game.play(keys)
+  _ = game.press_waiting_after_q(keys)
   _ = game.freeze(2s, each("7", "7p5"))
-  _ = game.wait(700ms)
+  _ = game.wait_until_keys_count()
   expect game.press("\r").contains("[{scale}]")
 }
 
@@ -342,7 +342,7 @@ test "an Enter that's typed in a freeze carries on, and the hops behind it still
   _ = game.press("lsllslsl")
   screen = game.freeze(2s, "\rll")
   expect screen.contains("Distance 8") and screen.contains("Lives ♥♥♥♥♥")
-  _ = game.wait(700ms)
+  _ = game.wait_until_keys_count()
   expect game.press("l").contains("Distance 9")
 }
 
@@ -353,7 +353,7 @@ test "a hop that comes just after a freeze counts as typed in it, even after an 
   _ = game.wait(100ms)
   screen = game.press("s")
   expect screen.contains("Distance 8 ") and screen.contains("Lives ♥♥♥♥♥")
-  _ = game.wait(700ms)
+  _ = game.wait_until_keys_count()
   expect game.press("l").contains("Distance 9 ")
 }
 
@@ -382,7 +382,7 @@ test "the last of very many keys in a freeze cost nothing either" {
   screen = resumed.flood("\r{"s".repeat(5000)}")
   expect screen.contains("Distance 8 ") and screen.contains("Lives ♥♥♥♥♥")
   expect practice.flood("5".repeat(5000)).contains("Enter start")
-  _ = practice.wait(700ms)
+  _ = practice.wait_until_keys_count()
   expect practice.press("\r").contains("[3]")
 }
 
@@ -394,18 +394,18 @@ test "keys typed in a freeze that began on the instructions can't cost a life" {
 
 test "keys typed in a freeze that began on the results leave them up, however long they'd been there" {
   var game = Game.new((64, 19))
-  results = game.play("lsllslslq")
+  results = game.press_waiting_after_q("lsllslslq")
   expect game.freeze(2s, each("q", "\r", "3")) == results and not game.session.has_quit()
-  _ = game.wait(700ms)
+  _ = game.wait_until_keys_count()
   _ = game.press("q")
   expect game.session.has_quit()
 }
 
-test "a freeze of a second or less is ordinary time" {
+test "a stop of a second or less is ordinary time" {
   time = each(300ms, 1s)
   var game = Game.new()
   _ = game.press("lsllslsl")
-  expect not game.freeze(time).contains("Paused") and game.app.run.lead == 5s - time
+  expect not game.stop(time).contains("Paused") and game.app.run.lead == 5s - time
   expect game.press("l").contains("Distance 9")
 }
 
@@ -413,16 +413,16 @@ test "the tide can end a run in a stop, whose keys then leave the results up" {
   var game = Game.new()
   _ = game.press("lsllslsl")
   _ = game.wait(4200ms)
-  expect game.freeze(900ms, "lpq").contains("The tide caught you") and not game.session.has_quit()
+  expect game.stop(900ms, "lpq").contains("The tide caught you") and not game.session.has_quit()
 }
 
 test "hops that are typed in a stop just after a stumble are ignored" {
   var game = Game.new((64, 19))
   _ = game.press("lsllslsl" + "s")
   _ = game.wait(50ms)
-  screen = game.freeze(700ms, "ll")
+  screen = game.stop(700ms, "ll")
   expect screen.contains("Distance 8 ") and screen.contains("Lives ♥♥♥♥·")
-  _ = game.wait(700ms)
+  _ = game.wait_until_keys_count()
   after = game.press("l")
   expect after.contains("Distance 9 ") and after.contains("Lives ♥♥♥♥·")
 }
@@ -432,16 +432,18 @@ test "a key that's typed in a stop or a freeze just after the tide leaves the re
   _ = game.press("lsllslsl")
   results = game.wait(5s)
   _ = game.wait(50ms)
-  expect game.freeze(each(800ms, 1500ms), each("q", "\r", "3")) == results
+  key = each("q", "\r", "3")
+  screen = if each(false, true) { game.freeze(1500ms, key) } else { game.stop(800ms, key) }
+  expect screen == results
   expect not game.session.has_quit() and summary(results) == Summary { total: [8, 8, 0] }
-  _ = game.wait(700ms)
+  _ = game.wait_until_keys_count()
   _ = game.press("q")
   expect game.session.has_quit()
 }
 
 test "the results stay on the screen through a freeze" {
   var game = Game.new()
-  results = game.play("lsllslslq")
+  results = game.press_waiting_after_q("lsllslslq")
   expect game.freeze(6s) == results and summary(results) == Summary { total: [8, 8, 0] }
 }
 
@@ -496,12 +498,12 @@ fn game_in_state(scale: Scale, is_practice: Bool, state: u8, wait: u8) -> Game {
   var game = if is_practice { Game.practicing(scale) } else { Game.at(scale) }
   _ = game.hop()
   keys = keys_to_each_state(game)[state % 5]
-  _ = if keys == "q" { game.press(keys) } else { game.play(keys) }
+  _ = if keys == "q" { game.press(keys) } else { game.press_waiting_after_q(keys) }
   _ = game.wait(50ms * (Int(wait) % 110))
   game
 }
 
-test "after a freeze of over a second, the game is as if P had been pressed when it began" (
+test "after a freeze, the game is as if P had been pressed when it began" (
   scale: Scale,
   is_practice: Bool,
   state: u8,
@@ -561,7 +563,7 @@ test "a stop of up to a second is like standing still, except to a daze" (
   time = 50ms * (1 + Int(length) % 20)
   var game = game_in_state(scale, is_practice, state, wait), still = copy game
   status = game.app.run.status
-  (stopped, stood) = (game.freeze(time), still.wait(time))
+  (stopped, stood) = (game.stop(time), still.wait(time))
   if status is :dazed(_) and time > 200ms {
     expect game.app.run.status == status and game.app.run.lead == still.app.run.lead
     expect game.app.run.practice == still.app.run.practice
@@ -714,7 +716,9 @@ test "keys that come within 0.6 seconds of a freeze cost nothing, and the tide w
 
 test "whatever screen a freeze began on, no three keys in it cost lead, a life or results" {
   var game = Game.launch((64, 19))
-  _ = game.play(each("", "\r", "\rl", "\rs", "\rlp", "\rlq", "\rlq\rp", "5", "5p", "5s", "5sq"))
+  _ = game.press_waiting_after_q(
+    each("", "\r", "\rl", "\rs", "\rlp", "\rlq", "\rlq\rp", "5", "5p", "5s", "5sq")
+  )
   game.session.advance(2s)
   for _ in 0..3 {
     before = copy game.app.run
@@ -861,8 +865,8 @@ test "a practice that's paused before its first hop can be gone back to, or swap
 
 test "a run that's left by a digit counts toward the best, and a practice doesn't" {
   var game = Game.launch((64, 19))
-  _ = game.play("\rlsllslslq")
-  results = game.play("8lslq")
+  _ = game.press_waiting_after_q("\rlsllslslq")
+  results = game.press_waiting_after_q("8lslq")
   expect reading.counts(results, "Total") == [144, 3, 0]
   expect not results.contains("best") and not results.contains("Speed")
   expect results.ends_with("\nEnter run   0-9 practice   Q quit")
@@ -880,15 +884,17 @@ test "whatever is done in a practice, the next run and its results are as if it 
   keys: Keys,
 ) {
   var game = Game.launch((64, 19))
-  _ = game.play(["", "\rq", "\rsq", "\rlsllslslq"][earlier_run % 4])
+  _ = game.press_waiting_after_q(["", "\rq", "\rsq", "\rlsllslslq"][earlier_run % 4])
   var unpracticed = copy game
   _ = game.press("{scale}")
   for key in keys {
-    _ = game.play(["l", "s", "l", "s", " ", "b", "p\r", "q{key % 10}", "{key % 10}"][key % 9])
+    _ = game.press_waiting_after_q(
+      ["l", "s", "l", "s", " ", "b", "p\r", "q{key % 10}", "{key % 10}"][key % 9]
+    )
     _ = game.wait(250ms)
   }
 
-  _ = game.play("q")
+  _ = game.press_waiting_after_q("q")
   _ = unpracticed.wait(game.app.now - unpracticed.app.now)
   for key in "\r lsllslsl lq".chars { expect game.press("{key}") == unpracticed.press("{key}") }
 
