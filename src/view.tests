@@ -1,6 +1,9 @@
 import ./game { Game }
 import ./reading { Summary, summary }
 import ./run { Run, Scale }
+import ./situations {
+  End, Gap, Press, State, game_ended_by, game_in_state, sit_through, time_too_small,
+}
 
 test "L and S hop, with or without Caps Lock" {
   var game = Game.new()
@@ -447,30 +450,15 @@ test "the results stay on the screen through a freeze" {
   expect game.freeze(6s) == results and summary(results) == Summary { total: [8, 8, 0] }
 }
 
-// The keys that leave a game hopping, dazed, paused, at the results, or ready for a second run.
-fn keys_to_each_state(game: Game) -> List<Text> { ["", game.wrong_key(), "p", "q", "q\r"] }
-
-// Any key but Ctrl-C, which always quits. Q and Enter have cases so that they're drawn often.
-type Press = q | enter | other(Ascii)
-type Ascii = u8 where it < 128 and it != 3
-
-fn Press.keys(self) -> Text {
-  match self {
-    :q => "q"
-    :enter => "\r"
-    :other(key) => "{Char(key)}"
-  }
-}
-
 test "while the terminal is too small, no key but Ctrl-C and no wait changes the game" (
   scale: Scale,
   is_practice: Bool,
-  state: u8,
+  state: State,
   is_narrow: Bool,
   size: u8,
   presses: List<(Press, u8)>,
 ) {
-  var game = game_in_state(scale, is_practice, state, 0)
+  var game = game_in_state(scale, is_practice, state)
   before = game.app
   game.session.resize(if is_narrow { (Int(size) % 64, 24) } else { (80, Int(size) % 19) })
   _ = game.screen()
@@ -492,21 +480,10 @@ test "while the terminal is too small, no key but Ctrl-C and no wait changes the
   })
 }
 
-// Returns a run or a practice in any state that a player can reach by one of `keys_to_each_state`
-// and a wait.
-fn game_in_state(scale: Scale, is_practice: Bool, state: u8, wait: u8) -> Game {
-  var game = if is_practice { Game.practicing(scale) } else { Game.at(scale) }
-  _ = game.hop()
-  keys = keys_to_each_state(game)[state % 5]
-  _ = if keys == "q" { game.press(keys) } else { game.press_waiting_after_q(keys) }
-  _ = game.wait(50ms * (Int(wait) % 110))
-  game
-}
-
 test "after a freeze, the game is as if P had been pressed when it began" (
   scale: Scale,
   is_practice: Bool,
-  state: u8,
+  state: State,
   wait: u8,
   extra_micros: u32,
   typed: List<u8>,
@@ -522,7 +499,7 @@ test "after a freeze, the game is as if P had been pressed when it began" (
 test "whatever is typed in a freeze during a run, it costs nothing and leaves the run on the screen" (
   scale: Scale,
   is_practice: Bool,
-  state: u8,
+  state: State,
   wait: u8,
   typed: List<u8>,
   are_keys_late: Bool,
@@ -556,7 +533,7 @@ test "whatever is typed in a freeze during a run, it costs nothing and leaves th
 test "a stop of up to a second is like standing still, except to a daze" (
   scale: Scale,
   is_practice: Bool,
-  state: u8,
+  state: State,
   wait: u8,
   length: u8,
 ) {
@@ -572,67 +549,6 @@ test "a stop of up to a second is like standing still, except to a daze" (
   }
 }
 
-type End = tide | last_stumble | q(state: u8) | q_in_practice(state: u8)
-
-// Returns a game that has just ended, with no frame drawn since, and what its results will say.
-fn game_ended_by(end: End, scale: Scale) -> (Game, Text) {
-  var game = if end is :q_in_practice(_) { Game.practicing(scale) } else { Game.at(scale) }
-  _ = game.hop()
-  match end {
-    :tide => {
-      _ = game.wait(game.app.run.lead - 100ms)
-      game.session.advance(100ms)
-      (game, "The tide caught you at scale {scale}.")
-    }
-    :last_stumble => {
-      while game.app.run.lives > 1 {
-        _ = game.stumble()
-        _ = game.hop()
-      }
-
-      game.session.send_keys(game.wrong_key())
-      (game, "your last life.")
-    }
-    :q(state) | :q_in_practice(state) => {
-      game.session.send_keys(["", game.wrong_key(), "p"][state % 3] + "q")
-      (game, if end is :q(_) { "You stopped at scale {scale}." } else { "You practiced" })
-    }
-  }
-}
-
-// What can come between a key and the next, which is typed during it if it's a stop.
-type Gap = wait(u8) | short_stop(u8) | stop(u8) | too_small(u8)
-
-fn time_too_small(length: u8) -> Duration { 40ms + 10ms * Int(length) }
-
-// Returns how much of `time_left` the gap used up, which is never all of it.
-fn Game.sit_through(edit self, gap: Gap, time_left: Duration) -> Duration {
-  match gap {
-    :wait(length) => {
-      time = min(1ms * Int(length), time_left - 1ms)
-      _ = @wait(time)
-      _ = @press("x")  // This stands in for a frame, which may not be due yet.
-      return time
-    }
-    :short_stop(length) => {
-      time = min(200ms - 1ms * (Int(length) % 200), time_left - 1ms)
-      @session.advance(time)
-      return time
-    }
-    :stop(length) => @session.advance(min(200ms + 1us + 4ms * Int(length), 1s))
-    :too_small(length) => {
-      @session.resize((50, 24))
-      _ = @screen()
-      _ = @wait(time_too_small(length))
-      _ = @press("x")
-      @session.resize((80, 24))
-      _ = @screen()
-    }
-  }
-
-  0s
-}
-
 test "however a game ends, its results stay for 0.6 seconds whatever is pressed, and then can be left" (
   scale: Scale,
   end: End,
@@ -643,7 +559,7 @@ test "however a game ends, its results stay for 0.6 seconds whatever is pressed,
   var game = copy ended, time_left = 600ms
   for (press, gap) in presses {
     expect game.press(press.keys()).contains(ending) and not game.session.has_quit()
-    time_left -= game.sit_through(gap, time_left)
+    time_left -= sit_through(edit game, gap, time_left)
   }
 
   _ = game.press("x")
@@ -660,12 +576,12 @@ test "after a stumble, hops are ignored for just 0.6 seconds in which the game i
   is_practice: Bool,
   presses: List<(Bool, Gap)>,
 ) {
-  var game = game_in_state(scale, is_practice, 1, 0), time_left = 600ms
+  var game = game_in_state(scale, is_practice, :dazed), time_left = 600ms
   (distance, lives) = (game.app.run.distance, game.app.run.lives)
   right = game.right_key()
   for (is_long, gap) in presses {
     expect game.press(if is_long { "l" } else { "s" }).contains("You stumbled!")
-    time_left -= game.sit_through(gap, time_left)
+    time_left -= sit_through(edit game, gap, time_left)
     if gap is :too_small(_) { _ = game.press("\r") }
   }
 
@@ -681,7 +597,7 @@ test "after a stumble, hops are ignored for just 0.6 seconds in which the game i
 test "keys that come within 0.6 seconds of a freeze cost nothing, and the tide waits just that long" (
   scale: Scale,
   is_practice: Bool,
-  state: u8,
+  state: State,
   wait: u8,
   presses: List<(u8, Gap)>,
 ) {
@@ -694,7 +610,7 @@ test "keys that come within 0.6 seconds of a freeze cost nothing, and the tide w
 
     // These 0.6 seconds run on in a terminal that's too small, where no key is taken anyway.
     hidden = if gap is :too_small(length) { time_too_small(length) } else { 0s }
-    if hidden < time_left { time_left -= hidden + game.sit_through(gap, time_left) }
+    if hidden < time_left { time_left -= hidden + sit_through(edit game, gap, time_left) }
   }
 
   _ = game.press("x")
