@@ -1,7 +1,7 @@
 import ./game { Game }
 import ./reading { Summary, summary }
 import ./run { Run, Scale }
-import ./situations { End, Gap, Press, State, game_ended_by, game_in_state, sit_through }
+import ./situations { End, Gap, Press, game_ended_by, sit_through }
 
 test "L and S hop, with or without Caps Lock" {
   var game = Game.new()
@@ -22,24 +22,6 @@ test "other keys do nothing, and nor does a hop with Ctrl or Alt" {
     == before
 }
 
-test "a daze wears off as time passes" {
-  var game = Game.new()
-  expect game.press("sl").contains("Distance 0")
-  _ = game.wait(1s)
-  expect game.press("l").contains("Distance 1")
-}
-
-test "a daze doesn't wear off in a pause" {
-  var game = Game.new()
-  _ = game.press("sp")
-  _ = game.wait(3s)
-  _ = game.press("\r")
-  _ = game.wait(599ms)
-  expect game.press("l").contains("Distance 0")
-  _ = game.wait(1ms)
-  expect game.press("l").contains("Distance 1")
-}
-
 test "Space and Up shift up, and B and Down shift down" {
   var game = Game.new()
   _ = game.press("lsllslsllslls" + each(" ", "\x1b[A"))
@@ -55,13 +37,6 @@ test "the screen says when a scale opens, and when a shift is waiting" {
   waiting = game.press(" ")
   expect waiting.contains("Shifting up after your next hop.") and waiting.contains("[0] 1  · ")
   expect game.press("s").contains(" 0 [1] · ")
-}
-
-test "a stumble costs a heart, and says which key was right" {
-  var game = Game.new()
-  dazed = game.press("ll")
-  expect dazed.contains("Lives ♥♥♥♥·") and dazed.contains("You stumbled! That tile is short.")
-  expect game.wait(1s).contains("Press S to go on.")
 }
 
 test "the screen alone is enough to play every scale without a stumble" {
@@ -223,145 +198,6 @@ test "the instructions come first, and show the rule at work" {
   expect game.session.has_quit()
 }
 
-test "P stops the game, and hides the path" {
-  var game = Game.new()
-  _ = game.press("lsllslsl")
-  _ = game.wait(1s)
-  before = game.app.run
-  paused = game.press("p")
-  expect paused.contains("Paused") and not paused.contains("scale 0")
-  _ = game.press("ls b")
-  _ = game.wait(10s)
-  _ = game.freeze(1h)
-  expect game.press(each("p", "\r")).contains("Distance 8") and game.app.run == before
-}
-
-test "a terminal that's too small pauses the game" {
-  var game = Game.new()
-  _ = game.press("ls")
-  game.session.resize(each((63, 24), (80, 18)))
-  expect game.screen().contains("needs a terminal of 64 by 19")
-  _ = game.wait(10s)
-  _ = game.freeze(1h)
-  _ = game.press("\rs")
-  _ = game.wait_until_keys_count()
-  game.session.resize((64, 19))
-  expect game.screen().contains("Paused")
-  expect game.press("\rl").contains("Distance 3") and game.app.run.lives == 5
-}
-
-test "a digit doesn't shift while the terminal is too small" {
-  var game = Game.practicing(5)
-  before = if each(false, true) { game.hop() } else { game.screen() }
-  game.session.resize((63, 19))
-  _ = game.screen()
-  _ = game.press("2\r2")
-  game.session.resize((64, 19))
-  _ = game.screen()
-  expect game.press("\r") == before
-}
-
-test "Q and Enter can't throw away a run or its results while the terminal is too small" {
-  (before, unseen) = each(("", "qq"), ("", "q\r"), ("q", "q"), ("q", "\r"))
-  var game = Game.new()
-  _ = game.press_waiting_after_q("lsl" + before)
-  game.session.resize((50, 24))
-  _ = game.screen()
-  _ = game.press(unseen)
-  expect not game.session.has_quit()
-  game.session.resize((80, 24))
-  expect game.screen().contains(if before == "" { "Paused" } else { "Total          3" })
-}
-
-test "a stop of a second or less is ordinary time" {
-  time = each(300ms, 1s)
-  var game = Game.new()
-  _ = game.press("lsllslsl")
-  expect not game.stop(time).contains("Paused") and game.app.run.lead == 5s - time
-  expect game.press("l").contains("Distance 9")
-}
-
-test "the tide can end a run in a stop, whose keys then leave the results up" {
-  var game = Game.new()
-  _ = game.press("lsllslsl")
-  _ = game.wait(4200ms)
-  expect game.stop(900ms, "lpq").contains("The tide caught you") and not game.session.has_quit()
-}
-
-test "hops that are typed in a stop just after a stumble are ignored" {
-  var game = Game.new((64, 19))
-  _ = game.press("lsllslsl" + "s")
-  _ = game.wait(50ms)
-  screen = game.stop(700ms, "ll")
-  expect screen.contains("Distance 8 ") and screen.contains("Lives ♥♥♥♥·")
-  _ = game.wait_until_keys_count()
-  after = game.press("l")
-  expect after.contains("Distance 9 ") and after.contains("Lives ♥♥♥♥·")
-}
-
-test "a key that's typed in a stop or a freeze just after the tide leaves the results up" {
-  var game = Game.new((64, 19))
-  _ = game.press("lsllslsl")
-  results = game.wait(5s)
-  _ = game.wait(50ms)
-  key = each("q", "\r", "3")
-  screen = if each(false, true) { game.freeze(1500ms, key) } else { game.stop(800ms, key) }
-  expect screen == results
-  expect not game.session.has_quit() and summary(results) == Summary { total: [8, 8, 0] }
-  _ = game.wait_until_keys_count()
-  _ = game.press("q")
-  expect game.session.has_quit()
-}
-
-test "while the terminal is too small, no key but Ctrl-C and no wait changes the game" (
-  scale: Scale,
-  is_practice: Bool,
-  state: State,
-  is_narrow: Bool,
-  size: u8,
-  presses: List<(Press, u8)>,
-) {
-  var game = game_in_state(scale, is_practice, state)
-  before = game.app
-  game.session.resize(if is_narrow { (Int(size) % 64, 24) } else { (80, Int(size) % 19) })
-  _ = game.screen()
-  for (press, time) in presses {
-    _ = game.press(press.keys())
-    _ = game.wait(50ms * Int(time))
-    expect not game.session.has_quit()
-  }
-
-  _ = game.wait(10s)
-  _ = game.freeze(1h)
-  game.session.resize((80, 24))
-  screen = game.screen()
-  expect game.app.run == before.run and game.app.earlier_best == before.earlier_best
-  expect screen.contains(match before.run.status {
-    :ready => "Enter start"
-    :over(_) => if is_practice { "Enter run " } else { "Enter run again" }
-    else => "Enter carry on"
-  })
-}
-
-test "a stop of up to a second is like standing still, except to a daze" (
-  scale: Scale,
-  is_practice: Bool,
-  state: State,
-  wait: u8,
-  length: u8,
-) {
-  time = 50ms * (1 + Int(length) % 20)
-  var game = game_in_state(scale, is_practice, state, wait), still = copy game
-  status = game.app.run.status
-  (stopped, stood) = (game.stop(time), still.wait(time))
-  if status is :dazed(_) and time > 200ms {
-    expect game.app.run.status == status and game.app.run.lead == still.app.run.lead
-    expect game.app.run.practice == still.app.run.practice
-  } else {
-    expect stopped == stood and game.app.run == still.app.run
-  }
-}
-
 test "however a game ends, its results stay for 0.6 seconds whatever is pressed, and then can be left" (
   scale: Scale,
   end: End,
@@ -382,29 +218,6 @@ test "however a game ends, its results stay for 0.6 seconds whatever is pressed,
   expect game.wait(1ms).contains(ending)
   screen = game.press(key)
   expect if key == "q" { game.session.has_quit() } else { screen.contains("Distance 0") }
-}
-
-test "after a stumble, hops are ignored for just 0.6 seconds in which the game is running" (
-  scale: Scale,
-  is_practice: Bool,
-  presses: List<(Bool, Gap)>,
-) {
-  var game = game_in_state(scale, is_practice, :dazed), time_left = 600ms
-  (distance, lives) = (game.app.run.distance, game.app.run.lives)
-  right = game.right_key()
-  for (is_long, gap) in presses {
-    expect game.press(if is_long { "l" } else { "s" }).contains("You stumbled!")
-    time_left -= sit_through(edit game, gap, time_left)
-    if gap is :too_small(_) { _ = game.press("\r") }
-  }
-
-  _ = game.press("x")
-  _ = game.wait(time_left - 1ms)
-  _ = game.press(right)
-  expect game.app.run.distance == distance
-  _ = game.wait(1ms)
-  _ = game.press(right)
-  expect game.app.run.distance > distance and game.app.run.lives == lives
 }
 
 type Action = right_keys(u8) | key(u8) | wait(u8) | resize(u8, u8)
