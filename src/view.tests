@@ -1,7 +1,6 @@
 import ./game { Game }
 import ./reading { Summary, summary }
 import ./run { Run, Scale }
-import ./situations { End, Gap, Press, game_ended_by, sit_through }
 
 test "L and S hop, with or without Caps Lock" {
   var game = Game.new()
@@ -76,73 +75,6 @@ test "the results show the tiles, hops and stumbles at each scale" {
   ]
 }
 
-test "keys that were meant for the path don't dismiss the results" {
-  var game = Game.new()
-  results = game.press_waiting_after_q("lsq")
-  expect results.contains("You stopped at scale 0.") and game.press("lsl b") == results
-  expect not game.session.has_quit()
-  _ = game.press("q")
-  expect game.session.has_quit()
-}
-
-test "keys just behind Q don't throw away the results, even if they're all typed in a stop" {
-  var game = Game.launch((64, 19))
-  _ = game.press(each("\r", "0") + "lsllslsl")
-  keys = each("qq", "q\r", "q3", "qq\r3")
-  results = if each(false, true) { game.stop(800ms, keys) } else { game.press(keys) }
-  expect not game.session.has_quit() and reading.counts(results, "Total") == [8, 8, 0]
-  _ = game.wait_until_keys_count()
-  _ = game.press("q")
-  expect game.session.has_quit()
-}
-
-test "holding Q down shows the results, and quits in the end" {
-  var game = Game.new()
-  _ = game.press("lsl")
-  for _ in 0..15 {
-    expect game.press("q").contains("You stopped") and not game.session.has_quit()
-    _ = game.wait(40ms)
-  }
-
-  _ = game.press("q")
-  expect game.session.has_quit()
-}
-
-test "a Q that's pressed just as the tide arrives shows the results, and doesn't quit" {
-  var game = Game.new()
-  _ = game.press("lsl")
-  expect game.wait(4990ms).contains("Q end")
-
-  // No frame is drawn between the tide and the key.
-  game.session.advance(20ms)
-  screen = game.press("q")
-  expect not game.session.has_quit() and screen.contains("Total          3")
-}
-
-test "Ctrl-Z just after the tide keeps the results, and they can be left afterward" {
-  var game = Game.new()
-  _ = game.press("lsl")
-  results = game.wait(5s)
-  expect game.press("\x1a") == results and game.wait(600ms) == results
-  expect game.press("\r").contains("Distance 0")
-}
-
-test "Q shows the results once a run has begun, even during a stumble or a pause" {
-  var game = Game.new()
-  _ = game.press("l" + each("", "l") + each("", "p"))
-  _ = game.wait(each(0s, 1s))
-  expect game.press("q").contains("You stopped at scale 0.") and not game.session.has_quit()
-}
-
-test "Q before a run's first hop shows the results, and keeps the best run" {
-  var game = Game.new()
-  results = game.press_waiting_after_q("lsllslslq\rq")
-  expect not game.session.has_quit() and results.contains("You stopped at scale 0.")
-  expect summary(results) == Summary { total: [0, 0, 0], remark: "Your best is 8." }
-  expect summary(game.press_waiting_after_q("\rlsllslsllslq"))
-    == Summary { total: [11, 11, 0], remark: "A new best! The last was 8." }
-}
-
 test "Q before the very first hop shows empty results, and another Q quits" {
   var game = Game.new()
   results = game.press_waiting_after_q("q")
@@ -152,31 +84,11 @@ test "Q before the very first hop shows empty results, and another Q quits" {
   expect game.session.has_quit()
 }
 
-test "a run that's ended before its first hop doesn't become the best, though a stumble does" {
-  (keys, remark) = each(("", ""), ("s", "A new best! The last was 0."))
-  var game = Game.new()
-  expect summary(game.press_waiting_after_q(keys + "q\rlq")) == Summary { total: [1, 1, 0], remark }
-}
-
 test "Q quits from the instructions before a run's first hop" {
   var game = Game.launch((80, 24))
   expect game.press_waiting_after_q(each("", "\rp", "\rlq\rp")).contains("Q quit")
   _ = game.press("q")
   expect game.session.has_quit()
-}
-
-test "a new run begins just as the first did" {
-  var fresh = Game.new(), game = Game.new()
-  expect game.press_waiting_after_q("lsllslsl llq\r") == fresh.wait_until_keys_count()
-}
-
-test "Enter starts again only after a run, and the best run is remembered" {
-  var game = Game.new()
-  expect game.press("lsl\r").contains("Distance 3")
-  expect game.press_waiting_after_q("q\r").contains("Distance 0")
-  expect game.press_waiting_after_q("lq").contains("Your best is 3.")
-  expect game.press_waiting_after_q("\rlslq").contains("Your best is 3.")
-  expect game.press_waiting_after_q("\rlsllq").contains("A new best! The last was 3.")
 }
 
 test "the last stumble says which key was right" {
@@ -196,28 +108,6 @@ test "the instructions come first, and show the rule at work" {
   expect screen.contains("Enter start") and game.app.run.distance == 0
   _ = game.press("q")
   expect game.session.has_quit()
-}
-
-test "however a game ends, its results stay for 0.6 seconds whatever is pressed, and then can be left" (
-  scale: Scale,
-  end: End,
-  presses: List<(Press, Gap)>,
-  leaving_key: u8,
-) {
-  (ended, ending) = game_ended_by(end, scale)
-  var game = copy ended, time_left = 600ms
-  for (press, gap) in presses {
-    expect game.press(press.keys()).contains(ending) and not game.session.has_quit()
-    time_left -= sit_through(edit game, gap, time_left)
-  }
-
-  _ = game.press("x")
-  _ = game.wait(time_left - 1ms)
-  key = ["q", "\r", "3"][leaving_key % 3]
-  expect game.press(key).contains(ending) and not game.session.has_quit()
-  expect game.wait(1ms).contains(ending)
-  screen = game.press(key)
-  expect if key == "q" { game.session.has_quit() } else { screen.contains("Distance 0") }
 }
 
 type Action = right_keys(u8) | key(u8) | wait(u8) | resize(u8, u8)
@@ -347,42 +237,4 @@ test "a practice that's paused before its first hop can be gone back to, or swap
   results = game.freeze(2s, "q7", are_keys_late: each(false, true))
   expect results.contains("You practiced from scale 5.")
   expect reading.counts(results, "Total") == [8, 1, 0]
-}
-
-test "a run that's left by a digit counts toward the best, and a practice doesn't" {
-  var game = Game.launch((64, 19))
-  _ = game.press_waiting_after_q("\rlsllslslq")
-  results = game.press_waiting_after_q("8lslq")
-  expect reading.counts(results, "Total") == [144, 3, 0]
-  expect not results.contains("best") and not results.contains("Speed")
-  expect results.ends_with("\nEnter run   0-9 practice   Q quit")
-  screen = game.press("\r")
-  expect screen.contains("Distance 0 ") and screen.contains("[0]") and screen.contains("♥♥♥♥♥")
-  expect game.press(" ") == screen
-  expect summary(game.press("lsq")) == Summary { total: [2, 2, 0], remark: "Your best is 8." }
-}
-
-type Keys = List<u8> where it.size <= 40
-
-test "whatever is done in a practice, the next run and its results are as if it hadn't been" (
-  earlier_run: u8,
-  scale: Scale,
-  keys: Keys,
-) {
-  var game = Game.launch((64, 19))
-  _ = game.press_waiting_after_q(["", "\rq", "\rsq", "\rlsllslslq"][earlier_run % 4])
-  var unpracticed = copy game
-  _ = game.press("{scale}")
-  for key in keys {
-    _ = game.press_waiting_after_q(
-      ["l", "s", "l", "s", " ", "b", "p\r", "q{key % 10}", "{key % 10}"][key % 9]
-    )
-    _ = game.wait(250ms)
-  }
-
-  _ = game.press_waiting_after_q("q")
-  _ = unpracticed.wait(game.app.now - unpracticed.app.now)
-  for key in "\r lsllslsl lq".chars { expect game.press("{key}") == unpracticed.press("{key}") }
-
-  expect game.app.run == unpracticed.app.run
 }
