@@ -1,5 +1,14 @@
 import ./game { Game }
 
+test "the instructions come first, and show the rule at work" {
+  var game = Game.launch((64, 19))
+  screen = game.press("lsl")
+  expect screen.contains("╭──L───╮╭─S─╮╭──L───╮╭──L───╮╭─S─╮╭──L───╮╭─S─╮╭──L───╮")
+  expect screen.contains("Enter start") and game.app.run.distance == 0
+  _ = game.press("q")
+  expect game.session.has_quit()
+}
+
 test "the instructions give the rule, with each tile above the ones that replace it" {
   var game = Game.launch((64, 19))
   expect game.screen().lines() == [

@@ -280,6 +280,15 @@ test "the list of scales marks the player's, and those that the pace has opened"
   }
 }
 
+test "the screen says when a scale opens, and when a shift is waiting" {
+  var game = Game.new()
+  expect game.press("lsllsls").contains("Scale 1 opens at a faster pace.")
+  expect game.press("ll").contains("Space shifts up to scale 1, at 1.1 taps a second.")
+  waiting = game.press(" ")
+  expect waiting.contains("Shifting up after your next hop.") and waiting.contains("[0] 1  · ")
+  expect game.press("s").contains(" 0 [1] · ")
+}
+
 test "the advice says what Space will do, at every scale" {
   scale: Scale = each(0..9)
   var game = Game.at(scale, (64, 19)), screen = game.hop()
@@ -335,6 +344,18 @@ test "a waiting shift comes exactly where the advice says that it will" {
 
     _ = start.hop()
   }
+}
+
+test "the screen alone is enough to play every scale without a stumble" {
+  var game = Game.new(each((64, 19), (80, 24))), screen = game.screen()
+  for _ in 0..400 {
+    if screen.contains("Space shifts up") { screen = game.press(" ") }
+    _ = game.press(reading.next_key(screen))
+    screen = game.wait(300ms)
+  }
+
+  expect game.app.run.lives == 5 and game.app.run.status is :hopping
+  expect screen.contains("This is the top scale.") and screen.contains("?")
 }
 
 type Step = right_keys(u8) | wrong_key | up | down | pause | wait(u8) | resize(u8, u8)

@@ -181,6 +181,17 @@ test "a digit does nothing in a run, and starts a practice wherever the last lin
   expect reading.counts(results, "Total") == [8, 1, 0]
 }
 
+test "a practice that's paused before its first hop can be gone back to, or swapped for another" {
+  var game = Game.launch((64, 19))
+  expect game.press("3p").ends_with("Q quit")
+  expect game.press("\r").contains("[3]") and game.app.run.is_practice()
+  screen = game.press("p5s")
+  expect screen.contains("Distance 8 ") and screen.contains("[5]")
+  results = game.freeze(2s, "q7", are_keys_late: each(false, true))
+  expect results.contains("You practiced from scale 5.")
+  expect reading.counts(results, "Total") == [8, 1, 0]
+}
+
 test "inside a group of its scale, a digit waits for the end of that group, and says so" {
   var game = Game.practicing(0), screen = game.press("l4")
   for hops, key in "sllslsl".char_list() {

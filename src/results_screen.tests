@@ -1,6 +1,40 @@
 import ./game { Game }
 import ./model
-import ./reading
+import ./reading { Summary, summary }
+
+fn words_by_line(screen: Str) -> List<Text> {
+  screen.lines().map(line => line.words().list().join(" ")).filter(line => not line.is_empty())
+}
+
+test "the results show the tiles, hops and stumbles at each scale" {
+  var game = Game.new()
+  _ = game.press("lsllslsl " + "lsl")
+  expect words_by_line(game.wait(5s))[1..] == [
+    "The tide caught you at scale 1.",
+    "Scale Tiles Hops Stumbles",
+    "0 8 8 0 {"▆".repeat(41)}",
+    "1 5 3 0 {"▆".repeat(26)}",
+    "2 0 0 0",
+    "3 0 0 0",
+    "4 0 0 0",
+    "5 0 0 0",
+    "6 0 0 0",
+    "7 0 0 0",
+    "8 0 0 0",
+    "9 0 0 0",
+    "Total 13 11 0",
+    "Enter run again 0-9 practice Q quit",
+  ]
+}
+
+test "Q before the very first hop shows empty results, and another Q quits" {
+  var game = Game.new()
+  results = game.press_waiting_after_q("q")
+  expect not game.session.has_quit() and summary(results) == Summary { total: [0, 0, 0] }
+  expect words_by_line(results)[3..13] == List.filled_by(10, scale => "{scale} 0 0 0")
+  _ = game.press("q")
+  expect game.session.has_quit()
+}
 
 test "after a run up through every scale and back, each row has the tiles and hops at that scale" {
   (columns, longest_bar) = each((64, 27), (80, 41))
@@ -30,6 +64,16 @@ test "after a run up through every scale and back, each row has the tiles and ho
   }
 
   expect reading.counts(lines[15], "Total") == [hopped.sum(), 300, 0]
+}
+
+test "the last stumble says which key was right" {
+  var game = Game.new()
+  for keys in ["s", "ll", "ss", "ls", "ll"] {
+    _ = game.press(keys)
+    _ = game.wait(1s)
+  }
+
+  expect game.screen().contains("That tile was short, and that was your last life.")
 }
 
 test "the last stumble says which tile it was, whichever that is" {

@@ -1,5 +1,6 @@
+// Which key does what, and that the last line of each screen says so truly.
 import ./game { Game }
-import ./reading { Summary, summary }
+import ./reading
 import ./run { Run, Scale }
 
 test "L and S hop, with or without Caps Lock" {
@@ -14,74 +15,12 @@ test "B, P and Q work with Caps Lock too" {
   expect game.press("Q").contains("You stopped at scale 1.")
 }
 
-test "other keys do nothing, and nor does a hop with Ctrl or Alt" {
-  var game = Game.at(2)
-  before = game.screen()
-  expect game.press(each("x", "k", "1", "\t", "\x1b[C", "\x1b[D", "\x13", "\x1bl", "\x1bs"))
-    == before
-}
-
 test "Space and Up shift up, and B and Down shift down" {
   var game = Game.new()
   _ = game.press("lsllslsllslls" + each(" ", "\x1b[A"))
   expect game.app.run.scale == 1
   _ = game.press(each("b", "\x1b[B"))
   expect game.app.run.scale == 0
-}
-
-test "the screen says when a scale opens, and when a shift is waiting" {
-  var game = Game.new()
-  expect game.press("lsllsls").contains("Scale 1 opens at a faster pace.")
-  expect game.press("ll").contains("Space shifts up to scale 1, at 1.1 taps a second.")
-  waiting = game.press(" ")
-  expect waiting.contains("Shifting up after your next hop.") and waiting.contains("[0] 1  · ")
-  expect game.press("s").contains(" 0 [1] · ")
-}
-
-test "the screen alone is enough to play every scale without a stumble" {
-  var game = Game.new(each((64, 19), (80, 24))), screen = game.screen()
-  for _ in 0..400 {
-    if screen.contains("Space shifts up") { screen = game.press(" ") }
-    _ = game.press(reading.next_key(screen))
-    screen = game.wait(300ms)
-  }
-
-  expect game.app.run.lives == 5 and game.app.run.status is :hopping
-  expect screen.contains("This is the top scale.") and screen.contains("?")
-}
-
-fn words_by_line(screen: Str) -> List<Text> {
-  screen.lines().map(line => line.words().list().join(" ")).filter(line => not line.is_empty())
-}
-
-test "the results show the tiles, hops and stumbles at each scale" {
-  var game = Game.new()
-  _ = game.press("lsllslsl " + "lsl")
-  expect words_by_line(game.wait(5s))[1..] == [
-    "The tide caught you at scale 1.",
-    "Scale Tiles Hops Stumbles",
-    "0 8 8 0 {"▆".repeat(41)}",
-    "1 5 3 0 {"▆".repeat(26)}",
-    "2 0 0 0",
-    "3 0 0 0",
-    "4 0 0 0",
-    "5 0 0 0",
-    "6 0 0 0",
-    "7 0 0 0",
-    "8 0 0 0",
-    "9 0 0 0",
-    "Total 13 11 0",
-    "Enter run again 0-9 practice Q quit",
-  ]
-}
-
-test "Q before the very first hop shows empty results, and another Q quits" {
-  var game = Game.new()
-  results = game.press_waiting_after_q("q")
-  expect not game.session.has_quit() and summary(results) == Summary { total: [0, 0, 0] }
-  expect words_by_line(results)[3..13] == List.filled_by(10, scale => "{scale} 0 0 0")
-  _ = game.press("q")
-  expect game.session.has_quit()
 }
 
 test "Q quits from the instructions before a run's first hop" {
@@ -91,23 +30,22 @@ test "Q quits from the instructions before a run's first hop" {
   expect game.session.has_quit()
 }
 
-test "the last stumble says which key was right" {
-  var game = Game.new()
-  for keys in ["s", "ll", "ss", "ls", "ll"] {
-    _ = game.press(keys)
-    _ = game.wait(1s)
-  }
-
-  expect game.screen().contains("That tile was short, and that was your last life.")
+test "a digit does nothing in a run or its pause, or just after the tide" {
+  var game = Game.new((64, 19))
+  screen = game.press("l5p5\r")
+  expect screen.contains("Distance 1 ") and screen.contains("[0]") and screen.contains("Lives")
+  results = game.wait(5s)
+  _ = game.wait(599ms)
+  expect results.contains("The tide caught you") and game.press("5") == results
+  _ = game.wait(1ms)
+  expect game.press("5").contains("[5]") and game.app.run == Run.new_practice(5)
 }
 
-test "the instructions come first, and show the rule at work" {
-  var game = Game.launch((64, 19))
-  screen = game.press("lsl")
-  expect screen.contains("╭──L───╮╭─S─╮╭──L───╮╭──L───╮╭─S─╮╭──L───╮╭─S─╮╭──L───╮")
-  expect screen.contains("Enter start") and game.app.run.distance == 0
-  _ = game.press("q")
-  expect game.session.has_quit()
+test "other keys do nothing, and nor does a hop with Ctrl or Alt" {
+  var game = Game.at(2)
+  before = game.screen()
+  expect game.press(each("x", "k", "1", "\t", "\x1b[C", "\x1b[D", "\x13", "\x1bl", "\x1bs"))
+    == before
 }
 
 type Action = right_keys(u8) | key(u8) | wait(u8) | resize(u8, u8)
@@ -215,26 +153,4 @@ test "on every screen, each key that the last line names does what that line say
       expect game.press("0123456789") == screen
     }
   }
-}
-
-test "a digit does nothing in a run or its pause, or just after the tide" {
-  var game = Game.new((64, 19))
-  screen = game.press("l5p5\r")
-  expect screen.contains("Distance 1 ") and screen.contains("[0]") and screen.contains("Lives")
-  results = game.wait(5s)
-  _ = game.wait(599ms)
-  expect results.contains("The tide caught you") and game.press("5") == results
-  _ = game.wait(1ms)
-  expect game.press("5").contains("[5]") and game.app.run == Run.new_practice(5)
-}
-
-test "a practice that's paused before its first hop can be gone back to, or swapped for another" {
-  var game = Game.launch((64, 19))
-  expect game.press("3p").ends_with("Q quit")
-  expect game.press("\r").contains("[3]") and game.app.run.is_practice()
-  screen = game.press("p5s")
-  expect screen.contains("Distance 8 ") and screen.contains("[5]")
-  results = game.freeze(2s, "q7", are_keys_late: each(false, true))
-  expect results.contains("You practiced from scale 5.")
-  expect reading.counts(results, "Total") == [8, 1, 0]
 }
