@@ -12,6 +12,13 @@ test "Enter starts again only after a run, and the best run is remembered" {
   expect game.press_waiting_after_q("\rlsllq").contains("A new best! The last was 3.")
 }
 
+test "a tie isn't a new best, and one more tile is" {
+  var game = Game.new((64, 19))
+  _ = game.press_waiting_after_q("lsllslslq")
+  expect summary(game.press_waiting_after_q("\rlsllslslq")).remark == "Your best is 8."
+  expect summary(game.press("\rlsllslsllq")).remark == "A new best! The last was 8."
+}
+
 test "Q before a run's first hop shows the results, and keeps the best run" {
   var game = Game.new()
   results = game.press_waiting_after_q("lsllslslq\rq")

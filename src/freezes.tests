@@ -111,8 +111,20 @@ test "whatever is typed in a freeze during a run, it costs nothing and leaves th
 
 test "keys typed in a freeze that began on the instructions can't cost a life" {
   var game = Game.launch((64, 19))
-  screen = game.freeze(2s, "\rs")
+  screen = game.freeze(each(1500ms, 2s), "\rs")
   expect screen.contains("Distance 0 ") and screen.contains("Lives ♥♥♥♥♥")
+  _ = game.wait_until_keys_count()
+  expect game.press("l").contains("Distance 1 ")
+}
+
+test "keys typed in a freeze that began on the instructions can start a practice and shift, or quit" {
+  var game = Game.launch((64, 19)), quitter = Game.launch((64, 19))
+  screen = game.freeze(1500ms, "34")
+  expect screen.contains("Practice") and screen.contains("[4]")
+  _ = game.wait_until_keys_count()
+  expect game.press("q").contains("You practiced from scale 3.")
+  _ = quitter.freeze(1500ms, "q")
+  expect quitter.session.has_quit()
 }
 
 test "a digit that's typed in a freeze starts a practice only if the frozen instructions offered one" {
@@ -150,7 +162,9 @@ test "a Q that's typed in a freeze before the first hop quits only from the inst
 test "keys typed in a freeze that began on the results leave them up, however long they'd been there" {
   var game = Game.new((64, 19))
   results = game.press_waiting_after_q("lsllslslq")
-  expect game.freeze(2s, each("q", "\r", "3")) == results and not game.session.has_quit()
+  _ = game.wait(each(0s, 1300ms))
+  expect game.freeze(each(1500ms, 2s), each("q", "\r", "3")) == results
+  expect not game.session.has_quit() and summary(results) == Summary { total: [8, 8, 0] }
   _ = game.wait_until_keys_count()
   _ = game.press("q")
   expect game.session.has_quit()
@@ -187,6 +201,31 @@ test "a hop that comes just after a freeze counts as typed in it, even after an 
   expect screen.contains("Distance 8 ") and screen.contains("Lives ♥♥♥♥♥")
   _ = game.wait_until_keys_count()
   expect game.press("l").contains("Distance 9 ")
+}
+
+test "after an Enter in a freeze, the tide waits for 0.6 seconds, and through any stop in them" {
+  (has_stop, time_to_tide) = each((false, 5600ms), (true, 6400ms))
+  var game = Game.new((64, 19))
+  _ = game.press("lsllslsl")
+  _ = game.freeze(1500ms, "\r")
+  end_of_freeze = game.app.now
+  _ = game.wait(200ms)
+  if has_stop { _ = game.stop(800ms) }
+  expect game.wait(end_of_freeze + time_to_tide - 50ms - game.app.now).contains("Distance 8 ")
+  expect game.wait(100ms).contains("The tide caught you at scale 0.")
+}
+
+test "a freeze before the first hop comes back on the instructions, where Q quits only later" {
+  var game = Game.new((64, 19))
+  expect game.freeze(1500ms).ends_with("Q quit")
+  var patient = copy game
+  _ = game.wait(100ms)
+  results = game.press("q")
+  expect not game.session.has_quit() and results.contains("You stopped at scale 0.")
+  expect summary(results) == Summary { total: [0, 0, 0] }
+  _ = patient.wait_until_keys_count()
+  _ = patient.press("q")
+  expect patient.session.has_quit()
 }
 
 test "keys typed in a freeze that began just as another was pressed cost nothing" {

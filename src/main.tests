@@ -44,6 +44,15 @@ test "Ctrl-C isn't a success" {
   expect main() == 130
 }
 
+test "Ctrl-C quits at once from a new best" {
+  run_as_written()
+  Stdin.after(1s, "\rlsllslslq")
+  Stdin.after(1700ms, "\rlsllslslq")
+  Stdin.after(2400ms, "\rlsllslsllq")
+  Stdin.after(2410ms, "\x03")
+  expect main() == 130 and Stdout.out.contains("A new best!")
+}
+
 test "Ctrl-C and Ctrl-Z work on results that have only just appeared" {
   run_as_written()
   Stdin.after(1s, "\rlq")

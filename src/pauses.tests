@@ -1,5 +1,6 @@
 // Pausing by P, and by a terminal that's too small.
 import ./game { Game }
+import ./reading
 import ./run { Scale }
 import ./situations { Press, State, game_in_state }
 
@@ -51,6 +52,22 @@ test "Q and Enter can't throw away a run or its results while the terminal is to
   expect not game.session.has_quit()
   game.session.resize((80, 24))
   expect game.screen().contains(if before == "" { "Paused" } else { "Total          3" })
+}
+
+test "the results' 0.6 seconds don't run out while the terminal is too small" {
+  var game = Game.new((64, 19))
+  results = game.press("lsllslslq")
+  game.session.resize((50, 19))
+  _ = game.screen()
+  _ = game.wait(2s)
+  game.session.resize((64, 19))
+  _ = game.screen()
+  _ = game.wait(100ms)
+  expect game.press("q") == results and not game.session.has_quit()
+  expect reading.counts(results, "Total") == [8, 8, 0]
+  _ = game.wait_until_keys_count()
+  _ = game.press("q")
+  expect game.session.has_quit()
 }
 
 test "while the terminal is too small, no key but Ctrl-C and no wait changes the game" (

@@ -205,6 +205,17 @@ test "inside a group of its scale, a digit waits for the end of that group, and 
   expect not game.press("4").contains("Shifting") and is_at(game.press("s"), 4, 13, 9)
 }
 
+test "the advice names scale 9 through all 88 hops of the longest wait" {
+  var game = Game.practicing(0), screen = game.press("l9")
+  for key in model.path_letters()[1..88].chars {
+    screen = game.press("{key}")
+    expect screen.contains("Shifting up to scale 9,")
+  }
+
+  expect is_at(screen, 0, 88, 88) and is_at(game.press("s"), 9, 89, 89)
+  expect reading.counts(game.press("q"), "Total") == [89, 89, 0]
+}
+
 test "a shift of one scale is announced for the next hop, however much of the top row's group is left" {
   var game = Game.practicing(7), other = Game.practicing(6)
   expect game.press("sl ").lines()[14] == "Shifting up after your next hop."
