@@ -25,6 +25,14 @@ pub type Status =
   | stumbled         // after the daze, until the right key
   | over(Ending)
 
+// Claims spell out the cases of these two, so that a slip here can't change them as well.
+
+// True while the player is standing on the path, where they can shift or stumble.
+pub fn Status.is_on_feet(self) -> Bool { self is :ready | :hopping }
+
+// True from a stumble until the right key.
+pub fn Status.is_recovering(self) -> Bool { self is :dazed(_) | :stumbled }
+
 pub type Run {
   pub readonly status: Status = :ready,
   // This is none in an ordinary run.
@@ -218,7 +226,7 @@ pub fn Run.hop(edit self, key: Tile) {
     if @waiting_scale is some(target) and path.starts_group(target, @position) {
       (@scale, @waiting_scale) = (target, none)
     }
-  } else if @status is not :stumbled {
+  } else if @status.is_on_feet() {
     @stumbles_by_scale[@scale] += 1
     if edit @practice is some(practice) { practice.count_stumble() } else { @lives -= 1 }
     @status = if @lives == 0 { :over(:out_of_lives) } else { :dazed(daze_time) }
@@ -235,7 +243,7 @@ pub fn Run.can_shift_up(self) -> Bool {
       and (@practice is not none
         or pace.tiles_per_minute(@distance) >= 50 * path.size_of(:long, @scale + 1)))
 
-  @status is :ready | :hopping and @scale < top_scale and @is_open(@scale + 1)
+  @status.is_on_feet() and @scale < top_scale and @is_open(@scale + 1)
 }
 
 // Shifts up now if both scales have a boundary here, and otherwise after the next hop.
@@ -263,7 +271,7 @@ pub fn Run.shift_down(edit self) {
     == if is_allowed and old @waiting_scale is none { max(old @scale - 1, 0) } else { old @scale }
   claim @waiting_scale == if is_allowed { none } else { old @waiting_scale }
 
-  if @status is not :ready | :hopping { return }
+  if not @status.is_on_feet() { return }
   if @waiting_scale is not none { @waiting_scale = none } else if @scale > 0 { @scale -= 1 }
 }
 
@@ -286,7 +294,7 @@ pub fn Run.shift_to(edit self, scale: Scale) {
     @scale == old @scale and @waiting_scale == scale
   }
 
-  if not @is_practice() or @status is not :ready | :hopping { return }
+  if not @is_practice() or not @status.is_on_feet() { return }
   if path.starts_group(scale, @position) {
     (@scale, @waiting_scale) = (scale, none)
   } else {

@@ -151,10 +151,12 @@ fn draw_tide(edit strip: Frame, player_column: Int, lead: Duration, now: Duratio
 }
 
 fn draw_player(edit strip: Frame, player_column: Int, run: Run, is_in_air: Bool) {
-  (top, lines, style) = match run.status {
-    :dazed(_) | :stumbled => (tile_row - 2, [" * ", "_o_"], ink.danger)
-    _ if is_in_air => (tile_row - 3, ["\\o/", "/ \\"], ink.strong)
-    else => (tile_row - 2, [" o ", "/Λ\\"], ink.strong)
+  (top, lines, style) = if run.status.is_recovering() {
+    (tile_row - 2, [" * ", "_o_"], ink.danger)
+  } else if is_in_air {
+    (tile_row - 3, ["\\o/", "/ \\"], ink.strong)
+  } else {
+    (tile_row - 2, [" o ", "/Λ\\"], ink.strong)
   }
 
   for line, text in lines { strip.put(player_column - 1, top + line, text, style) }

@@ -44,7 +44,7 @@ pub spec fn tiles_in_view(run: Run) -> Int {
 fn horizon(run: Run) -> Size {
   claim result == after_hops(run.scale, run.position, tiles_in_view(run))
 
-  least = if run.status is :dazed(_) | :stumbled { 1 } else { 0 }
+  least = if run.status.is_recovering() { 1 } else { 0 }
   var position = run.position
   for hops in 0..max(sight_at(run.scale).tiles_ahead, least) {
     invariant position == after_hops(run.scale, run.position, hops)

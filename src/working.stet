@@ -39,7 +39,7 @@ pub fn rounds(run: Run) -> List<Round> {
   // So the last is on the right key.
   claim if is_shown { marks(result[height], run.next_group().tile) }
 
-  if not run.is_practice() or run.status is not :dazed(_) | :stumbled { return [] }
+  if not run.is_practice() or not run.status.is_recovering() { return [] }
   top = sight.guide_scale(run)
   var round = Round { tiles: [path.group_at(top, run.position).tile], marked: 0 }
   var found: List<Round> = [round]
