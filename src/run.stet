@@ -223,13 +223,23 @@ pub fn Run.hop(edit self, key: Tile) {
     @lead = min(@lead + pace.time_to_cover(group), max_lead)
     @status = :hopping
     if edit @practice is some(practice) { practice.count_hop() }
-    if @waiting_scale is some(target) and path.starts_group(target, @position) {
-      (@scale, @waiting_scale) = (target, none)
-    }
+    if @waiting_scale.take() is some(target) { @shift_or_wait(target) }
   } else if @status.is_on_feet() {
     @stumbles_by_scale[@scale] += 1
     if edit @practice is some(practice) { practice.count_stumble() } else { @lives -= 1 }
     @status = if @lives == 0 { :over(:out_of_lives) } else { :dazed(daze_time) }
+  }
+}
+
+// **The rule of shifts.** The player is always on a boundary of their own scale. If this scale
+// shares it, they shift now. Otherwise the shift waits, and each hop tries it again.
+fn Run.shift_or_wait(edit self, scale: Scale) {
+  proved require @status is :ready | :hopping, @practice is not none or scale == @scale + 1
+
+  if path.starts_group(scale, @position) {
+    (@scale, @waiting_scale) = (scale, none)
+  } else {
+    @waiting_scale = scale
   }
 }
 
@@ -257,8 +267,7 @@ pub fn Run.shift_up(edit self) {
   claim @waiting_scale
     == if is_allowed and not is_shared { some(old @scale + 1) } else { old @waiting_scale }
 
-  if not @can_shift_up() or @waiting_scale is not none { return }
-  if path.starts_group(@scale + 1, @position) { @scale += 1 } else { @waiting_scale = @scale + 1 }
+  if @can_shift_up() and @waiting_scale is none { @shift_or_wait(@scale + 1) }
 }
 
 // Takes back a shift that's waiting, or else shifts down, which never has to wait.
@@ -294,12 +303,7 @@ pub fn Run.shift_to(edit self, scale: Scale) {
     @scale == old @scale and @waiting_scale == scale
   }
 
-  if not @is_practice() or not @status.is_on_feet() { return }
-  if path.starts_group(scale, @position) {
-    (@scale, @waiting_scale) = (scale, none)
-  } else {
-    @waiting_scale = scale
-  }
+  if @is_practice() and @status.is_on_feet() { @shift_or_wait(scale) }
 }
 
 // The tide waits for the first hop, for a player who has stumbled, and for `tide_wait` of this
