@@ -174,7 +174,9 @@ pub fn App.advance_to(edit self, now: Duration, uptime: Duration, is_visible: Bo
 
   if @run.status is :over(_) and is_visible { @time_on_results += time_running }
   if not @is_paused and time <= longest_gap {
-    @run.pass_time(time, stopped: time - time_running, tide_wait: tide_wait)
+    @run.advance_tide(time - tide_wait)
+    @run.wear_off_daze(time_running)
+    @run.count_practice_time(time)
   }
 
   (@now, @uptime) = (now, uptime)

@@ -306,38 +306,43 @@ pub fn Run.shift_to(edit self, scale: Scale) {
   if @is_practice() and @status.is_on_feet() { @shift_or_wait(scale) }
 }
 
-// The tide waits for the first hop, for a player who has stumbled, and for `tide_wait` of this
-// time. A daze doesn't wear off in the part for which the game was `stopped`.
-pub fn Run.pass_time(edit self, time: Duration, stopped: Duration = 0s, tide_wait: Duration = 0s) {
-  require 0s <= stopped <= time, 0s <= tide_wait <= time
+// The tide waits for the first hop, and for a player who has stumbled.
+pub fn Run.advance_tide(edit self, time: Duration) {
+  require time >= 0s
 
-  claim @distance == old @distance and @lives == old @lives
-  claim @scale == old @scale and @waiting_scale == old @waiting_scale
-  claim @lead
-    == if old @status is :hopping and @practice is none {
-      max(old @lead - (time - tide_wait), 0s)
-    } else {
-      old @lead
-    }
+  claim self == Run { ..old self, lead: @lead, status: @status }
+  claim if old @status is :hopping and @practice is none {
+    @lead == max(old @lead - time, 0s) and @status is :hopping | :over(:caught)
+  } else {
+    self == old self
+  }
 
-  // Only the tide ends a run here, and a daze wears off when its time is up.
+  if @status is not :hopping or @is_practice() { return }
+  if time < @lead { @lead -= time } else { (@lead, @status) = (0s, :over(:caught)) }
+}
+
+pub fn Run.wear_off_daze(edit self, time: Duration) {
+  require time >= 0s
+
+  claim self == Run { ..old self, status: @status }
   claim match old @status {
-    :hopping => @status is :hopping | :over(:caught)
-    :dazed(left) if time - stopped < left =>
-      @status is :dazed(rest) and rest == left - (time - stopped)
+    :dazed(left) if time < left => @status is :dazed(rest) and rest == left - time
     :dazed(_) => @status is :stumbled
     else => @status == old @status
   }
 
-  if @status is not :over(_) and edit @practice is some(practice) { practice.pass_time(time) }
-  match @status {
-    :hopping if @is_practice() => {}
-    :hopping if time - tide_wait < @lead => @lead -= time - tide_wait
-    :hopping => (@lead, @status) = (0s, :over(:caught))
-    :dazed(left) if time - stopped < left => @status = :dazed(left - (time - stopped))
-    :dazed(_) => @status = :stumbled
-    :ready | :stumbled | :over(_) => {}
+  if @status is :dazed(left) {
+    @status = if time < left { :dazed(left - time) } else { :stumbled }
   }
+}
+
+// Counts this time toward a practice's speed.
+pub fn Run.count_practice_time(edit self, time: Duration) {
+  require time >= 0s
+
+  claim self == Run { ..old self, practice: @practice }
+
+  if @status is not :over(_) and edit @practice is some(practice) { practice.pass_time(time) }
 }
 
 pub fn Run.give_up(edit self) {

@@ -13,6 +13,13 @@ fn Run.play(edit self, keys: Str) {
   }
 }
 
+// Stands still for this long, with no stop or freeze.
+fn Run.pass_time(edit self, time: Duration) {
+  @advance_tide(time)
+  @wear_off_daze(time)
+  @count_practice_time(time)
+}
+
 fn run_after(keys: Str) -> Run {
   var run = Run.new()
   run.play(keys)

@@ -40,7 +40,7 @@ test "the path slides under a player who's in the air, and then comes to rest" {
 
 test "the tide closes in as the lead runs out" {
   var run = run_at(0, 1)
-  run.pass_time(4900ms)
+  run.advance_tide(4900ms)
   expect picture(run)[3] == "         ~≈≈~≈≈~≈≈~≈≈~≈≈~≈≈~/Λ\\"
 }
 
@@ -51,7 +51,7 @@ test "in the narrowest terminal the player stands further left, and the tide sti
     "         ≈≈~────╮╭───╮╭──────╮╭──────╮╭───╮╭──────╮╭──────╮╭───╮",
     "scale 0  ≈~ L   ││ S ││  L   ││  L   ││ S ││  L   ││  L   ││ S │",
   ]
-  run.pass_time(4900ms)
+  run.advance_tide(4900ms)
   expect draw(64, run, none, 0s).text().lines()[3] == "         ~≈≈~≈≈~≈≈/Λ\\"
 }
 
@@ -63,8 +63,8 @@ test "the tide's gap shrinks with every second, and is the same at every scale" 
     waves = line.count("~") + line.count("≈")
     expect waves > earlier_waves and draw(columns, high, none, 0s).text().lines()[3] == line
     earlier_waves = waves
-    low.pass_time(1s)
-    high.pass_time(1s)
+    low.advance_tide(1s)
+    high.advance_tide(1s)
   }
 }
 

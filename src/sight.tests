@@ -49,6 +49,6 @@ test "a stumble shows the tile that was missed, and no more" {
   var run = run_at(9)
   next = run.next_group().tile
   run.hop(if next is :long { :short } else { :long })
-  run.pass_time(each(0s, 1s))
+  run.wear_off_daze(each(0s, 1s))
   expect spell(row(run, 9, 0)) == next.letter
 }
