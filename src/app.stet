@@ -1,13 +1,9 @@
 // The state of the program, and what the player can do to it. There are no ports here, so the
 // caller says what time it is.
+import ./gap
 import ./path { Tile, is_boundary }
 import ./run { Run, Scale, is_same_but_for_scale, starting_lives }
 import ./scene { Hop }
-
-// The game draws many frames a second, so a gap between events that's longer than the first of
-// these was a stop, and one that's longer than the second was a freeze.
-const longest_frame = 200ms
-const longest_gap = 1s
 
 // The results ignore keys for this long, since some that were meant for the run may still come.
 const min_time_on_results = 600ms
@@ -22,8 +18,7 @@ pub type App {
   pub readonly is_paused: Bool = true,
   // How long the program had been running at the latest event.
   pub readonly now: Duration = 0s,
-  // How long the machine had been on by then. Unlike `now`, this counts the time that it slept, and
-  // moves on while the game works through keys that came together.
+  // How long the machine had been on by then. src/gap.stet says how the two differ.
   uptime: Duration = 0s,
   // How long the player has had to look at this run's results.
   time_on_results: Duration = 0s,
@@ -39,17 +34,17 @@ pub type App {
   claim if @is_paused { @run.status is not :over(_) }
   // **The results stay** until they've been up for 0.6 seconds, however the run ended.
   claim if @run.status is not :over(_) { @time_on_results == 0s }
-  claim every method {
+  claim every pub method {
     if old @run.status is :over(_) and old @time_on_results < 600ms { @run == old @run }
   }
-  claim every method {
+  claim every pub method {
     if @time_on_results > old @time_on_results {
       old @run.status is :over(_) and @time_on_results - old @time_on_results <= @now - old @now
     }
   }
   // **A stop** of more than 0.2 seconds uses up none of that time, of a daze, or of the waking
   // time.
-  claim every method {
+  claim every pub method {
     if @now - old @now > 200ms or @uptime - old @uptime > 200ms {
       @time_on_results == old @time_on_results
         and @waking_left >= old @waking_left
@@ -57,19 +52,19 @@ pub type App {
     }
   }
   // **A pause** freezes the run, whatever is pressed and however long it lasts.
-  claim every method {
+  claim every pub method {
     if old @is_paused and @is_paused { @run == old @run }
   }
   // **A freeze** of more than a second costs nothing, and the run comes back paused.
-  claim every method {
+  claim every pub method {
     if @now - old @now > 1s or @uptime - old @uptime > 1s { @run == old @run }
   }
-  claim every method {
+  claim every pub method {
     if (old self).was_frozen_until(@now, @uptime) { @is_paused or @run.status is :over(_) }
   }
   // Nor do the keys that count as typed in it, which can only end the run and show its results.
   // Meanwhile the tide waits, though a daze wears off and a practice's time goes on.
-  claim every method {
+  claim every pub method {
     if @is_thawing {
       @run.lead == old @run.lead
         and @run.lives == old @run.lives
@@ -85,38 +80,36 @@ pub type App {
     }
   }
   // **Whenever the freeze began,** its keys cost no lead, no life and no results.
-  claim every method {
+  claim every pub method {
     if @is_waking() { @run.lead >= old @run.lead and @run.lives >= old @run.lives }
   }
-  claim every method {
+  claim every pub method {
     if @is_waking() and old @run.status is :over(_) { @run == old @run }
   }
   // Only a freeze holds the keys back like that.
   claim 0s <= @waking_left <= 600ms
   claim if @is_thawing { @is_waking() }
-  claim every method {
+  claim every pub method {
     if @waking_left > old @waking_left { (old self).was_frozen_until(@now, @uptime) }
   }
   // **Nothing is lost unseen.** If a run is left in that time, the keys behind are held back.
-  claim every method {
+  claim every pub method {
     if @is_waking() and (old @is_thawing or (old self).is_in_run()) { @is_thawing or @is_in_run() }
   }
   // No key cuts that time short.
-  claim every method { old @waking_left - @waking_left <= @now - old @now }
+  claim every pub method { old @waking_left - @waking_left <= @now - old @now }
   // The best run is never forgotten.
-  claim every method { (@earlier_best else 0) >= (old @earlier_best else 0) }
+  claim every pub method { (@earlier_best else 0) >= (old @earlier_best else 0) }
   // **Practice** never changes the best.
-  claim every method {
+  claim every pub method {
     if old @run.practice is not none { @earlier_best == old @earlier_best }
   }
 
 pub fn App.new(uptime: Duration) -> App { App { uptime } }
 
 // Just after a freeze, a gap in `now` alone is only the time that its keys took to work through.
-fn App.was_frozen_until(self, now: Duration, uptime: Duration) -> Bool {
-  claim result == (uptime - @uptime > 1s or (now - @now > 1s and @waking_left == 0s))
-
-  uptime - @uptime > longest_gap or (now - @now > longest_gap and not @is_waking())
+spec fn App.was_frozen_until(self, now: Duration, uptime: Duration) -> Bool {
+  uptime - @uptime > 1s or (now - @now > 1s and @waking_left == 0s)
 }
 
 pub fn App.advance_to(edit self, now: Duration, uptime: Duration, is_visible: Bool) {
@@ -125,12 +118,12 @@ pub fn App.advance_to(edit self, now: Duration, uptime: Duration, is_visible: Bo
   spec passed = now - old @now
   spec is_freeze = (old self).was_frozen_until(now, uptime)
   spec is_stop = passed > 200ms or uptime - old @uptime > 200ms
-  spec running = if is_stop { 0s } else { min(passed, uptime - old @uptime) }
+  spec time_running = if is_stop { 0s } else { min(passed, uptime - old @uptime) }
 
   claim @now == now and @uptime == uptime
   claim if not is_freeze { @is_paused == old @is_paused }
   claim if is_freeze and old @run.status is not :ready | :over(_) { @is_thawing }
-  claim @waking_left == if is_freeze { 600ms } else { max(old @waking_left - running, 0s) }
+  claim @waking_left == if is_freeze { 600ms } else { max(old @waking_left - time_running, 0s) }
   claim @run.distance == old @run.distance and @run.lives == old @run.lives
 
   // The tide gains just the time since the last event, or since the waking time ran out. So none of
@@ -146,40 +139,49 @@ pub fn App.advance_to(edit self, now: Duration, uptime: Duration, is_visible: Bo
 
   // Neither a stumble nor the results leave the player stuck.
   claim if not @is_paused and old @run.status is :dazed(left) {
-    if running < left {
-      @run.status is :dazed(rest) and rest == left - running
+    if time_running < left {
+      @run.status is :dazed(rest) and rest == left - time_running
     } else {
       @run.status is :stumbled
     }
   }
 
   claim @time_on_results
-    == old @time_on_results + if old @run.status is :over(_) and is_visible { running } else { 0s }
+    == old @time_on_results
+      + if old @run.status is :over(_) and is_visible { time_running } else { 0s }
 
-  (time, time_on) = (now - @now, uptime - @uptime)
-  gap = max(time, time_on)
-
-  // The lesser leaves out any work on keys, during which nothing is drawn.
-  time_running = if gap > longest_frame { 0s } else { min(time, time_on) }
-  tide_wait = if time_running < @waking_left { time } else { @waking_left }
-
-  if @was_frozen_until(now, uptime) {
-    @waking_left = waking_time
-    @pause()
-  } else if time_running < @waking_left {
-    @waking_left -= time_running
-  } else {
-    (@waking_left, @is_thawing) = (0s, false)
-  }
-
-  if @run.status is :over(_) and is_visible { @time_on_results += time_running }
-  if not @is_paused and time <= longest_gap {
-    @run.advance_tide(time - tide_wait)
-    @run.wear_off_daze(time_running)
-    @run.count_practice_time(time)
+  match gap.measure(now - @now, uptime - @uptime, @is_waking()) {
+    :frame(length, running) => @pass_time(length, running, is_visible)
+    :stop(length) => @pass_time(length, 0s, is_visible)
+    :freeze => @come_back_from_freeze()
+    :backlog => {}
   }
 
   (@now, @uptime) = (now, uptime)
+}
+
+// Lets a gap of this length go by, of which only the `running` part uses up any 0.6 seconds.
+fn App.pass_time(edit self, length: Duration, running: Duration, is_visible: Bool) {
+  require 0s <= running <= length
+
+  if @run.status is :over(_) {
+    if is_visible { @time_on_results += running }
+  } else if not @is_paused {
+    @run.advance_tide(if running < @waking_left { 0s } else { length - @waking_left })
+    @run.wear_off_daze(running)
+    @run.count_practice_time(length)
+  }
+
+  if running < @waking_left {
+    @waking_left -= running
+  } else {
+    (@waking_left, @is_thawing) = (0s, false)
+  }
+}
+
+fn App.come_back_from_freeze(edit self) {
+  @waking_left = waking_time
+  @pause()
 }
 
 // True while keys count as typed in a freeze.

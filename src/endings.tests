@@ -2,7 +2,7 @@
 import ./game { Game }
 import ./reading
 import ./run { Scale }
-import ./situations { End, Gap, Press, game_ended_by, sit_through }
+import ./situations { Delay, End, Press, game_ended_by, sit_through }
 
 test "Q shows the results once a run has begun, even during a stumble or a pause" {
   var game = Game.new()
@@ -65,14 +65,14 @@ test "Ctrl-Z just after the tide keeps the results, and they can be left afterwa
 test "however a game ends, its results stay for 0.6 seconds whatever is pressed, and then can be left" (
   scale: Scale,
   end: End,
-  presses: List<(Press, Gap)>,
+  presses: List<(Press, Delay)>,
   leaving_key: u8,
 ) {
   (ended, ending) = game_ended_by(end, scale)
   var game = copy ended, time_left = 600ms
-  for (press, gap) in presses {
+  for (press, delay) in presses {
     expect game.press(press.keys()).contains(ending) and not game.session.has_quit()
-    time_left -= sit_through(edit game, gap, time_left)
+    time_left -= sit_through(edit game, delay, time_left)
   }
 
   _ = game.press("x")

@@ -3,7 +3,7 @@
 import ./game { Game }
 import ./reading { Summary, summary }
 import ./run { Scale }
-import ./situations { Gap, State, game_in_state, sit_through, time_too_small }
+import ./situations { Delay, State, game_in_state, sit_through, time_too_small }
 
 // What a freeze does to the game.
 
@@ -262,18 +262,20 @@ test "keys that come within 0.6 seconds of a freeze cost nothing, and the tide w
   is_practice: Bool,
   state: State,
   wait: u8,
-  presses: List<(u8, Gap)>,
+  presses: List<(u8, Delay)>,
 ) {
   var game = game_in_state(scale, is_practice, state, wait % 80), time_left = 600ms
   if game.app.run.status is :over(_) { return }
   (before, best) = (copy game.app.run, game.app.earlier_best)
   game.session.advance(2s)
-  for (choice, gap) in presses {
+  for (choice, delay) in presses {
     _ = game.press(["l", "s", " ", "b", "p", "\r", "\r", "7", "q"][choice % 9])
 
     // These 0.6 seconds run on in a terminal that's too small, where no key is taken anyway.
-    hidden = if gap is :too_small(length) { time_too_small(length) } else { 0s }
-    if hidden < time_left { time_left -= hidden + sit_through(edit game, gap, time_left) }
+    hidden = if delay is :too_small(length) { time_too_small(length) } else { 0s }
+    if hidden < time_left {
+      time_left -= hidden + sit_through(edit game, delay, time_left)
+    }
   }
 
   _ = game.press("x")

@@ -74,13 +74,13 @@ pub fn Press.keys(self) -> Text {
 
 // What can come between a key and the next, which is typed during it if it's a stop. A short stop
 // takes 0.2 seconds or less, and counts as running time.
-pub type Gap = wait(u8) | short_stop(u8) | stop(u8) | too_small(u8)
+pub type Delay = wait(u8) | short_stop(u8) | stop(u8) | too_small(u8)
 
 pub fn time_too_small(length: u8) -> Duration { 40ms + 10ms * Int(length) }
 
-// Returns how much of `time_left` the gap used up, which is never all of it.
-pub fn sit_through(edit game: Game, gap: Gap, time_left: Duration) -> Duration {
-  match gap {
+// Returns how much of `time_left` the delay used up, which is never all of it.
+pub fn sit_through(edit game: Game, delay: Delay, time_left: Duration) -> Duration {
+  match delay {
     :wait(length) => {
       time = min(1ms * Int(length), time_left - 1ms)
       _ = game.wait(time)

@@ -1,7 +1,7 @@
 // What a stumble costs, and the daze: the 0.6 seconds after it, in which hops are ignored.
 import ./game { Game }
 import ./run { Scale }
-import ./situations { Gap, Press, game_in_state, sit_through }
+import ./situations { Delay, Press, game_in_state, sit_through }
 
 test "a stumble costs a heart, and says which key was right" {
   var game = Game.new()
@@ -31,15 +31,15 @@ test "a daze doesn't wear off in a pause" {
 test "after a stumble, hops are ignored for just 0.6 seconds in which the game is running" (
   scale: Scale,
   is_practice: Bool,
-  presses: List<(Bool, Gap)>,
+  presses: List<(Bool, Delay)>,
 ) {
   var game = game_in_state(scale, is_practice, :dazed), time_left = 600ms
   (distance, lives) = (game.app.run.distance, game.app.run.lives)
   right = game.right_key()
-  for (is_long, gap) in presses {
+  for (is_long, delay) in presses {
     expect game.press(if is_long { "l" } else { "s" }).contains("You stumbled!")
-    time_left -= sit_through(edit game, gap, time_left)
-    if gap is :too_small(_) { _ = game.press("\r") }
+    time_left -= sit_through(edit game, delay, time_left)
+    if delay is :too_small(_) { _ = game.press("\r") }
   }
 
   _ = game.press("x")
