@@ -1,5 +1,6 @@
 // The state of the program, and what the player can do to it. There are no ports here, so the
 // caller says what time it is.
+import ./after_freeze { AfterFreeze }
 import ./gap
 import ./path { Tile, is_boundary }
 import ./run { Run, Scale, is_same_but_for_scale, starting_lives }
@@ -7,10 +8,6 @@ import ./scene { Hop }
 
 // The results ignore keys for this long, since some that were meant for the run may still come.
 const min_time_on_results = 600ms
-
-// A key doesn't say when it was typed, so any that comes this soon after a freeze counts as
-// typed in it.
-const waking_time = 600ms
 
 pub type App {
   pub readonly run: Run = Run.new(),
@@ -22,10 +19,7 @@ pub type App {
   uptime: Duration = 0s,
   // How long the player has had to look at this run's results.
   time_on_results: Duration = 0s,
-  // How much is left of the `waking_time` after a freeze.
-  waking_left: Duration = 0s,
-  // True for the rest of that time once a run has been paused or ended, by the freeze or by a key.
-  is_thawing: Bool = false,
+  after_freeze: AfterFreeze = AfterFreeze.over(),
   pub readonly last_hop: Hop? = none,
   // The longest of the runs before this one, since the program started. Practice isn't a run.
   pub readonly earlier_best: Size? = none,
@@ -42,15 +36,16 @@ pub type App {
       old @run.status is :over(_) and @time_on_results - old @time_on_results <= @now - old @now
     }
   }
-  // **A stop** of more than 0.2 seconds uses up none of that time, of a daze, or of the waking
-  // time.
+  // **A stop** of more than 0.2 seconds uses up none of that time, of a daze, or of the 0.6 seconds
+  // after a freeze.
   claim every pub method {
     if @now - old @now > 200ms or @uptime - old @uptime > 200ms {
       @time_on_results == old @time_on_results
-        and @waking_left >= old @waking_left
+        and @after_freeze.time_left >= old @after_freeze.time_left
         and (old @run.status is not :dazed(_) or @run.status == old @run.status)
     }
   }
+  claim if @run.status is :over(_) { @after_freeze.keys is not :frozen_on_instructions }
   // **A pause** freezes the run, whatever is pressed and however long it lasts.
   claim every pub method {
     if old @is_paused and @is_paused { @run == old @run }
@@ -65,7 +60,7 @@ pub type App {
   // Nor do the keys that count as typed in it, which can only end the run and show its results.
   // Meanwhile the tide waits, though a daze wears off and a practice's time goes on.
   claim every pub method {
-    if @is_thawing {
+    if @after_freeze.keys is :frozen_elsewhere {
       @run.lead == old @run.lead
         and @run.lives == old @run.lives
         and @run.distance == old @run.distance
@@ -81,23 +76,30 @@ pub type App {
   }
   // **Whenever the freeze began,** its keys cost no lead, no life and no results.
   claim every pub method {
-    if @is_waking() { @run.lead >= old @run.lead and @run.lives >= old @run.lives }
+    if @after_freeze.keys is not :fresh {
+      @run.lead >= old @run.lead and @run.lives >= old @run.lives
+    }
   }
   claim every pub method {
-    if @is_waking() and old @run.status is :over(_) { @run == old @run }
+    if @after_freeze.keys is not :fresh and old @run.status is :over(_) { @run == old @run }
   }
   // Only a freeze holds the keys back like that.
-  claim 0s <= @waking_left <= 600ms
-  claim if @is_thawing { @is_waking() }
   claim every pub method {
-    if @waking_left > old @waking_left { (old self).was_frozen_until(@now, @uptime) }
+    if @after_freeze.time_left > old @after_freeze.time_left {
+      (old self).was_frozen_until(@now, @uptime)
+    }
   }
   // **Nothing is lost unseen.** If a run is left in that time, the keys behind are held back.
   claim every pub method {
-    if @is_waking() and (old @is_thawing or (old self).is_in_run()) { @is_thawing or @is_in_run() }
+    if @after_freeze.keys is not :fresh
+        and (old @after_freeze.keys is :frozen_elsewhere or (old self).is_in_run()) {
+      @after_freeze.keys is :frozen_elsewhere or @is_in_run()
+    }
   }
   // No key cuts that time short.
-  claim every pub method { old @waking_left - @waking_left <= @now - old @now }
+  claim every pub method {
+    old @after_freeze.time_left - @after_freeze.time_left <= @now - old @now
+  }
   // The best run is never forgotten.
   claim every pub method { (@earlier_best else 0) >= (old @earlier_best else 0) }
   // **Practice** never changes the best.
@@ -109,7 +111,7 @@ pub fn App.new(uptime: Duration) -> App { App { uptime } }
 
 // Just after a freeze, a gap in `now` alone is only the time that its keys took to work through.
 spec fn App.was_frozen_until(self, now: Duration, uptime: Duration) -> Bool {
-  uptime - @uptime > 1s or (now - @now > 1s and @waking_left == 0s)
+  uptime - @uptime > 1s or (now - @now > 1s and @after_freeze.time_left == 0s)
 }
 
 pub fn App.advance_to(edit self, now: Duration, uptime: Duration, is_visible: Bool) {
@@ -122,18 +124,22 @@ pub fn App.advance_to(edit self, now: Duration, uptime: Duration, is_visible: Bo
 
   claim @now == now and @uptime == uptime
   claim if not is_freeze { @is_paused == old @is_paused }
-  claim if is_freeze and old @run.status is not :ready | :over(_) { @is_thawing }
-  claim @waking_left == if is_freeze { 600ms } else { max(old @waking_left - time_running, 0s) }
+  claim if is_freeze and old @run.status is not :ready | :over(_) {
+    @after_freeze.keys is :frozen_elsewhere
+  }
+
+  claim @after_freeze.time_left
+    == if is_freeze { 600ms } else { max(old @after_freeze.time_left - time_running, 0s) }
   claim @run.distance == old @run.distance and @run.lives == old @run.lives
 
-  // The tide gains just the time since the last event, or since the waking time ran out. So none of
+  // The tide gains just the time since the last event, or since the keys became fresh. So none of
   // a pause is charged afterward.
   claim if not @is_paused and old @run.status is :hopping and @run.practice is none {
     @run.lead
-      == if @is_waking() {
+      == if @after_freeze.keys is not :fresh {
         old @run.lead
       } else {
-        max(old @run.lead - (passed - old @waking_left), 0s)
+        max(old @run.lead - (passed - old @after_freeze.time_left), 0s)
       }
   }
 
@@ -150,7 +156,7 @@ pub fn App.advance_to(edit self, now: Duration, uptime: Duration, is_visible: Bo
     == old @time_on_results
       + if old @run.status is :over(_) and is_visible { time_running } else { 0s }
 
-  match gap.measure(now - @now, uptime - @uptime, @is_waking()) {
+  match gap.measure(now - @now, uptime - @uptime, @after_freeze.keys is not :fresh) {
     :frame(length, running) => @pass_time(length, running, is_visible)
     :stop(length) => @pass_time(length, 0s, is_visible)
     :freeze => @come_back_from_freeze()
@@ -167,52 +173,49 @@ fn App.pass_time(edit self, length: Duration, running: Duration, is_visible: Boo
   if @run.status is :over(_) {
     if is_visible { @time_on_results += running }
   } else if not @is_paused {
-    @run.advance_tide(if running < @waking_left { 0s } else { length - @waking_left })
+    @run.advance_tide(@after_freeze.time_for_tide(length, running))
     @run.wear_off_daze(running)
     @run.count_practice_time(length)
   }
 
-  if running < @waking_left {
-    @waking_left -= running
-  } else {
-    (@waking_left, @is_thawing) = (0s, false)
-  }
+  @after_freeze.run_down(running)
 }
 
 fn App.come_back_from_freeze(edit self) {
-  @waking_left = waking_time
+  @after_freeze = AfterFreeze.begin(was_on_instructions: @is_on_instructions() and @can_leave())
   @pause()
 }
 
-// True while keys count as typed in a freeze.
-fn App.is_waking(self) -> Bool { @waking_left > 0s }
+// True on the instructions before any hop or stumble, which say "Q quit".
+fn App.is_on_instructions(self) -> Bool { @is_paused and @run.status is :ready }
 
-// False on the results, and on the instructions before a run's first hop.
-fn App.is_in_run(self) -> Bool {
-  if @run.status is :ready { not @is_paused } else { @run.status is not :over(_) }
-}
+fn App.can_hop(self) -> Bool { not @is_paused and @after_freeze.keys.can_hop }
+
+fn App.can_shift(self) -> Bool { not @is_paused and @after_freeze.keys.can_shift }
 
 // Quitting forgets the best run, and a practice replaces this one, so either has to be what the
 // player's screen offered.
 pub fn App.can_leave(self) -> Bool {
   claim result == @offers_leaving()
 
-  is_too_soon = @run.status is :over(_) and (@time_on_results < min_time_on_results or @is_waking())
-  not @is_in_run() and not @is_thawing and not is_too_soon
+  has_seen_results = @run.status is :over(_) and @time_on_results >= min_time_on_results
+  (has_seen_results or @is_on_instructions()) and @after_freeze.keys.can_leave
 }
 
 // True on results that the player has had time to see, and on the instructions before any hop or
 // stumble.
 spec fn App.offers_leaving(self) -> Bool {
-  not @is_thawing and match @run.status {
-    :over(_) => @time_on_results >= 600ms and @waking_left == 0s
-    :ready => @is_paused
+  match @run.status {
+    :over(_) => @time_on_results >= 600ms and @after_freeze.keys is :fresh
+    :ready => @is_paused and @after_freeze.keys is not :frozen_elsewhere
     else => false
   }
 }
 
-// Whether hops and shifts reach the run.
-fn App.is_playing(self) -> Bool { not @is_paused and not @is_thawing }
+// False on the results, and on the instructions before a run's first hop.
+spec fn App.is_in_run(self) -> Bool {
+  if @run.status is :ready { not @is_paused } else { @run.status is not :over(_) }
+}
 
 pub fn App.hop(edit self, key: Tile) {
   spec next = (old @run).next_group()
@@ -223,14 +226,13 @@ pub fn App.hop(edit self, key: Tile) {
 
   // Outside a pause or a freeze, the run gets the key that was pressed, and gets it once.
   claim if not @is_paused
-      and not @is_waking()
+      and @after_freeze.keys is :fresh
       and old @run.status is :ready | :hopping | :stumbled {
     @run.position == (if key == next.tile { next.end } else { next.start })
       and @run.lives == old @run.lives - if costs_life { 1 } else { 0 }
   }
 
-  // A hop can cost a life, so it doesn't count even in a freeze that began on the instructions.
-  if not @is_playing() or @is_waking() { return }
+  if not @can_hop() { return }
   before = @run.distance
   @run.hop(key)
   if @run.distance > before { @last_hop = Hop { tile: key, at: @now } }
@@ -241,11 +243,13 @@ pub fn App.shift_up(edit self) {
   claim @run.lead == old @run.lead and @run.lives == old @run.lives
 
   // One key is one shift, even where the next scale is open too.
-  spec is_allowed = not old @is_paused and not old @is_thawing and (old @run).can_shift_up()
+  spec is_allowed = not old @is_paused
+    and old @after_freeze.keys is not :frozen_elsewhere
+    and (old @run).can_shift_up()
   claim (@run.waiting_scale else @run.scale)
     == (old @run.waiting_scale else (old @run.scale + if is_allowed { 1 } else { 0 }))
 
-  if @is_playing() { @run.shift_up() }
+  if @can_shift() { @run.shift_up() }
 }
 
 pub fn App.shift_down(edit self) {
@@ -253,20 +257,22 @@ pub fn App.shift_down(edit self) {
   claim @run.lead == old @run.lead and @run.lives == old @run.lives
 
   // One key takes back a waiting shift, or else goes down one scale.
-  claim if not @is_paused and not @is_thawing and old @run.status is :ready | :hopping {
+  claim if not @is_paused
+      and @after_freeze.keys is not :frozen_elsewhere
+      and old @run.status is :ready | :hopping {
     @run.waiting_scale is none
       and @run.scale
         == if old @run.waiting_scale is none { max(old @run.scale - 1, 0) } else { old @run.scale }
   }
 
-  if @is_playing() { @run.shift_down() }
+  if @can_shift() { @run.shift_down() }
 }
 
 // A digit starts a practice where the screen offers one, and otherwise it's a shift.
 pub fn App.choose_scale(edit self, scale: Scale) {
   spec is_on_path = not old @is_paused and old @run.status is not :over(_)
   spec shifts = is_on_path
-    and not old @is_thawing
+    and old @after_freeze.keys is not :frozen_elsewhere
     and old @run.practice is not none
     and old @run.status is :ready | :hopping
 
@@ -283,11 +289,11 @@ pub fn App.choose_scale(edit self, scale: Scale) {
     @run.scale == old @run.scale and @run.waiting_scale == scale
   }
 
-  if @can_leave() { @start_practice(scale) } else if @is_playing() { @run.shift_to(scale) }
+  if @can_leave() { @start_practice(scale) } else if @can_shift() { @run.shift_to(scale) }
 }
 
 pub fn App.give_up(edit self) {
-  @hold_back_keys()
+  @after_freeze.hold_back_keys()
   @run.give_up()
   @is_paused = false
 }
@@ -295,13 +301,8 @@ pub fn App.give_up(edit self) {
 pub fn App.pause(edit self) {
   claim @run == old @run and (@is_paused or @run.status is :over(_))
 
-  @hold_back_keys()
+  if not @is_on_instructions() { @after_freeze.hold_back_keys() }
   @is_paused = @run.status is not :over(_)
-}
-
-// Keys that were typed in a freeze mustn't act on the screen that a run is about to leave for.
-fn App.hold_back_keys(edit self) {
-  if @is_waking() and @is_in_run() { @is_thawing = true }
 }
 
 // A run counts toward the best as it's left, unless it ended before any hop or stumble.
