@@ -24,20 +24,25 @@ pub type App {
   // The longest of the runs before this one, since the program started. Practice isn't a run.
   pub readonly earlier_best: Size? = none,
 }
-  // The results are never paused.
+  // **A pause** holds the run still, whatever is pressed and however long it lasts.
+  claim every pub method {
+    if old @is_paused and @is_paused { @run == old @run }
+  }
+  // **The results** are never paused.
   claim if @is_paused { @run.status is not :over(_) }
-  // **The results stay** until they've been up for 0.6 seconds, however the run ended.
-  claim if @run.status is not :over(_) { @time_on_results == 0s }
+  // **The results** stay until they've been up for 0.6 seconds, however the run ended.
   claim every pub method {
     if old @run.status is :over(_) and old @time_on_results < 600ms { @run == old @run }
   }
+  // **The results'** time starts from nothing as the run ends, and goes no faster than the clock.
+  claim if @run.status is not :over(_) { @time_on_results == 0s }
   claim every pub method {
     if @time_on_results > old @time_on_results {
       old @run.status is :over(_) and @time_on_results - old @time_on_results <= @now - old @now
     }
   }
-  // **A stop** of more than 0.2 seconds uses up none of that time, of a daze, or of the 0.6 seconds
-  // after a freeze.
+  // **A stop** of more than 0.2 seconds uses up none of the 0.6 after an ending, a freeze or a
+  // stumble.
   claim every pub method {
     if @now - old @now > 200ms or @uptime - old @uptime > 200ms {
       @time_on_results == old @time_on_results
@@ -45,19 +50,41 @@ pub type App {
         and (old @run.status is not :dazed(_) or @run.status == old @run.status)
     }
   }
-  claim if @run.status is :over(_) { @after_freeze.keys is not :frozen_on_instructions }
-  // **A pause** freezes the run, whatever is pressed and however long it lasts.
-  claim every pub method {
-    if old @is_paused and @is_paused { @run == old @run }
-  }
-  // **A freeze** of more than a second costs nothing, and the run comes back paused.
+  // **A freeze** leaves the run just as it was, and so does any other gap of more than a second.
   claim every pub method {
     if @now - old @now > 1s or @uptime - old @uptime > 1s { @run == old @run }
   }
+  // **A freeze** pauses the run, unless it's over.
   claim every pub method {
     if (old self).was_frozen_until(@now, @uptime) { @is_paused or @run.status is :over(_) }
   }
-  // Nor do the keys that count as typed in it, which can only end the run and show its results.
+  // **The 0.6 seconds after a freeze** are started by nothing else, and no key cuts them short.
+  claim every pub method {
+    if @after_freeze.time_left > old @after_freeze.time_left {
+      (old self).was_frozen_until(@now, @uptime)
+    }
+  }
+  claim every pub method {
+    old @after_freeze.time_left - @after_freeze.time_left <= @now - old @now
+  }
+  // **Keys typed in any freeze** cost no lead, no life and no results.
+  claim every pub method {
+    if @after_freeze.keys is not :fresh {
+      @run.lead >= old @run.lead
+        and @run.lives >= old @run.lives
+        and (old @run.status is not :over(_) or @run == old @run)
+    }
+  }
+  // **Keys typed in any freeze** can't get from a run to a screen where the next could throw it
+  // away. From the results, or once a run has been paused or ended, they count as frozen elsewhere.
+  claim if @run.status is :over(_) { @after_freeze.keys is not :frozen_on_instructions }
+  claim every pub method {
+    if @after_freeze.keys is not :fresh
+        and (old @after_freeze.keys is :frozen_elsewhere or (old self).is_in_run()) {
+      @after_freeze.keys is :frozen_elsewhere or @is_in_run()
+    }
+  }
+  // **Keys typed in a freeze that began elsewhere than the instructions** can only end the run.
   // Meanwhile the tide waits, though a daze wears off and a practice's time goes on.
   claim every pub method {
     if @after_freeze.keys is :frozen_elsewhere {
@@ -74,35 +101,9 @@ pub type App {
           or (@now > old @now and old @run.status is :dazed(_)))
     }
   }
-  // **Whenever the freeze began,** its keys cost no lead, no life and no results.
-  claim every pub method {
-    if @after_freeze.keys is not :fresh {
-      @run.lead >= old @run.lead and @run.lives >= old @run.lives
-    }
-  }
-  claim every pub method {
-    if @after_freeze.keys is not :fresh and old @run.status is :over(_) { @run == old @run }
-  }
-  // Only a freeze holds the keys back like that.
-  claim every pub method {
-    if @after_freeze.time_left > old @after_freeze.time_left {
-      (old self).was_frozen_until(@now, @uptime)
-    }
-  }
-  // **Nothing is lost unseen.** If a run is left in that time, the keys behind are held back.
-  claim every pub method {
-    if @after_freeze.keys is not :fresh
-        and (old @after_freeze.keys is :frozen_elsewhere or (old self).is_in_run()) {
-      @after_freeze.keys is :frozen_elsewhere or @is_in_run()
-    }
-  }
-  // No key cuts that time short.
-  claim every pub method {
-    old @after_freeze.time_left - @after_freeze.time_left <= @now - old @now
-  }
-  // The best run is never forgotten.
+  // **The best run** is never forgotten.
   claim every pub method { (@earlier_best else 0) >= (old @earlier_best else 0) }
-  // **Practice** never changes the best.
+  // **The best run** is never changed by a practice.
   claim every pub method {
     if old @run.practice is not none { @earlier_best == old @earlier_best }
   }
@@ -123,6 +124,9 @@ pub fn App.advance_to(edit self, now: Duration, uptime: Duration, is_visible: Bo
   spec time_running = if is_stop { 0s } else { min(passed, uptime - old @uptime) }
 
   claim @now == now and @uptime == uptime
+  claim @run.distance == old @run.distance and @run.lives == old @run.lives
+
+  // Only a freeze pauses the game here. Keys count as typed in it for 0.6 seconds of running time.
   claim if not is_freeze { @is_paused == old @is_paused }
   claim if is_freeze and old @run.status is not :ready | :over(_) {
     @after_freeze.keys is :frozen_elsewhere
@@ -130,7 +134,6 @@ pub fn App.advance_to(edit self, now: Duration, uptime: Duration, is_visible: Bo
 
   claim @after_freeze.time_left
     == if is_freeze { 600ms } else { max(old @after_freeze.time_left - time_running, 0s) }
-  claim @run.distance == old @run.distance and @run.lives == old @run.lives
 
   // The tide gains just the time since the last event, or since the keys became fresh. So none of
   // a pause is charged afterward.
@@ -143,7 +146,7 @@ pub fn App.advance_to(edit self, now: Duration, uptime: Duration, is_visible: Bo
       }
   }
 
-  // Neither a stumble nor the results leave the player stuck.
+  // A daze wears off as the game runs, so it never leaves the player stuck.
   claim if not @is_paused and old @run.status is :dazed(left) {
     if time_running < left {
       @run.status is :dazed(rest) and rest == left - time_running
@@ -152,6 +155,7 @@ pub fn App.advance_to(edit self, now: Duration, uptime: Duration, is_visible: Bo
     }
   }
 
+  // The results' time goes on whenever the game runs and the player can see them.
   claim @time_on_results
     == old @time_on_results
       + if old @run.status is :over(_) and is_visible { time_running } else { 0s }
