@@ -284,7 +284,9 @@ pub fn App.choose_scale(edit self, scale: Scale) {
   claim if is_on_path { is_same_but_for_scale(@run, old @run) and not @is_paused }
 
   claim if (old self).offers_leaving() {
-    @run == Run.new_practice(scale) and not @is_paused
+    @run == Run.new_practice(scale)
+      and not @is_paused
+      and @earlier_best == (old self).best_after_leaving()
   } else if not shifts {
     self == old self
   } else if scale <= old @run.scale or is_boundary(scale, @run.position) {
@@ -293,7 +295,7 @@ pub fn App.choose_scale(edit self, scale: Scale) {
     @run.scale == old @run.scale and @run.waiting_scale == scale
   }
 
-  if @can_leave() { @start_practice(scale) } else if @can_shift() { @run.shift_to(scale) }
+  if @can_leave() { @begin(Run.new_practice(scale)) } else if @can_shift() { @run.shift_to(scale) }
 }
 
 pub fn App.give_up(edit self) {
@@ -309,9 +311,14 @@ pub fn App.pause(edit self) {
   @is_paused = @run.status is not :over(_)
 }
 
-// A run counts toward the best as it's left, unless it ended before any hop or stumble.
-spec fn counts_toward_best(run: Run) -> Bool {
-  run.practice is none and (run.distance > 0 or run.lives < 5)
+// What the best is once this run has been left. A practice doesn't count, and nor does a run that
+// ended before any hop or stumble.
+spec fn App.best_after_leaving(self) -> Size? {
+  if @run.practice is none and (@run.distance > 0 or @run.lives < 5) {
+    max(@earlier_best else 0, @run.distance)
+  } else {
+    @earlier_best
+  }
 }
 
 // Ends a pause, or begins a new run if this one is over and the player could see its results.
@@ -320,30 +327,14 @@ pub fn App.carry_on(edit self) {
 
   claim not @is_paused
   claim @run == if runs_again { Run.new() } else { old @run }
-
-  claim if runs_again and counts_toward_best(old @run) {
-    @earlier_best == max(old @earlier_best else 0, old @run.distance)
-  } else {
-    @earlier_best == old @earlier_best
-  }
+  claim @earlier_best
+    == if runs_again { (old self).best_after_leaving() } else { old @earlier_best }
 
   @is_paused = false
   if @run.status is :over(_) and @can_leave() { @begin(Run.new()) }
 }
 
-pub fn App.start_practice(edit self, scale: Scale) {
-  spec starts = (old self).offers_leaving()
-
-  claim if starts { @run == Run.new_practice(scale) and not @is_paused } else { self == old self }
-  claim if starts and counts_toward_best(old @run) {
-    @earlier_best == max(old @earlier_best else 0, old @run.distance)
-  } else {
-    @earlier_best == old @earlier_best
-  }
-
-  if @can_leave() { @begin(Run.new_practice(scale)) }
-}
-
+// Leaves this run or practice for the next.
 fn App.begin(edit self, take next: Run) {
   require @can_leave(), next.status is :ready
 
