@@ -76,12 +76,12 @@ pub type App {
     }
   }
   // **Keys typed in any freeze** can't get from a run to a screen where the next could throw it
-  // away. From the results, or once a run has been paused or ended, they count as frozen elsewhere.
+  // away. Once they've left a run they count as frozen elsewhere, as on the results, and stay so.
   claim if @run.status is :over(_) { @after_freeze.keys is not :frozen_on_instructions }
   claim every pub method {
-    if @after_freeze.keys is not :fresh
-        and (old @after_freeze.keys is :frozen_elsewhere or (old self).is_in_run()) {
-      @after_freeze.keys is :frozen_elsewhere or @is_in_run()
+    if @after_freeze.keys is :frozen_on_instructions {
+      old @after_freeze.keys is not :frozen_elsewhere
+        and (@is_in_run() or not (old self).is_in_run())
     }
   }
   // **Keys typed in a freeze that began elsewhere than the instructions** can only end the run.
