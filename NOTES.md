@@ -45,8 +45,7 @@ These are the ones that neither SPEC.md nor README.md gives.
 
 ### Pauses and small terminals
 - Ctrl-Z pauses the run, and so does a terminal that's too small. A pause hides the path.
-- While the terminal is too small, Ctrl-C and Ctrl-Z still work, and the results' 0.6 seconds don't
-  run out.
+- The results' 0.6 seconds don't run out while the terminal is too small.
 - A terminal of fewer than 74 columns shows less of the path behind the player, and never less ahead.
   So the tide's warning is coarser there, at about 0.7 seconds a column in a terminal of 64. Just
   after a hop, the furthest tile may still be sliding in from the edge.

@@ -41,8 +41,8 @@ pub type App {
       old @run.status is :over(_) and @time_on_results - old @time_on_results <= @now - old @now
     }
   }
-  // **A stop** of more than 0.2 seconds uses up none of the 0.6 after an ending, a freeze or a
-  // stumble.
+  // **A stop** of more than 0.2 seconds, or a freeze, uses up none of the 0.6 seconds after an
+  // ending, a freeze or a stumble.
   claim every pub method {
     if @now - old @now > 200ms or @uptime - old @uptime > 200ms {
       @time_on_results == old @time_on_results

@@ -1,5 +1,5 @@
-// A freeze is a stop of more than a second. These tests are on what it does to the game, and on the
-// keys that count as typed in it.
+// In a freeze, the game doesn't run for more than a second. These tests are on what that does to
+// it, and on the keys that count as typed meanwhile. Anything shorter is in stops.tests.
 import ./game { Game }
 import ./reading { Summary, summary }
 import ./run { Scale }

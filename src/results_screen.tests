@@ -36,6 +36,39 @@ test "Q before the very first hop shows empty results, and another Q quits" {
   expect game.session.has_quit()
 }
 
+test "the first game in README.md leads to the results that it shows, at a key a second" {
+  var game = Game.launch((64, 19))
+  for key in "\rlsllslsl lsl".chars {
+    _ = game.press("{key}")
+    _ = game.wait(1s)
+  }
+
+  expect game.press("q").lines() == [
+    "THE PATH THAT NEVER REPEATS",
+    "You stopped at scale 1.",
+    "",
+    "Scale      Tiles     Hops  Stumbles",
+    "    0          8        8         0  ▆▆▆▆▆▆▆▆▆▆▆▆▆▆▆▆▆▆▆▆▆▆▆▆▆▆▆",
+    "    1          5        3         0  ▆▆▆▆▆▆▆▆▆▆▆▆▆▆▆▆▆",
+    "    2          0        0         0",
+    "    3          0        0         0",
+    "    4          0        0         0",
+    "    5          0        0         0",
+    "    6          0        0         0",
+    "    7          0        0         0",
+    "    8          0        0         0",
+    "    9          0        0         0",
+    "",
+    "Total         13       11         0",
+    "",
+    "",
+    "Enter run again   0-9 practice   Q quit",
+  ]
+  _ = game.wait_until_keys_count()
+  _ = game.press("q")
+  expect game.session.has_quit()
+}
+
 test "after a run up through every scale and back, each row has the tiles and hops at that scale" {
   (columns, longest_bar) = each((64, 27), (80, 41))
   var game = Game.new((columns, 19)), hopped = List.filled(10, 0), screen = game.screen()

@@ -1,4 +1,4 @@
-// A stop of a second or less, and the keys that are typed in it. Longer ones are in freezes.tests.
+// In a stop, the game doesn't run for a second or less. Anything longer is in freezes.tests.
 import ./game { Game }
 import ./reading { Summary, summary }
 import ./run { Scale }
